@@ -1,0 +1,71 @@
+// Moments on the local clock.
+
+import time { Date, TimeOfDay }
+import ./core/ticks { day }
+
+// January 1 of the year 0 is a Saturday. The ticks start a whole week before that week does.
+const first_tick = 12 * day
+const epoch_tick = first_tick - time.min_millis * 1000
+const last_tick = epoch_tick + time.max_millis * 1000 + 999
+
+internal type LocalTick = Int where first_tick <= it <= last_tick
+
+// What the local clock shows, to the microsecond, in the years 0 to 9999. It isn't a Moment, so
+// that a time in UTC, such as Clock.now(), can't be mistaken for a local one.
+pub type LocalMoment { internal readonly tick: LocalTick }
+
+pub LocalMoment is Equal, Ordered
+
+internal fn LocalMoment.at_tick(tick: LocalTick) -> LocalMoment { LocalMoment { tick } }
+
+// The start of the year 0.
+pub fn LocalMoment.earliest() -> LocalMoment { LocalMoment { tick: first_tick } }
+
+// The last microsecond of the year 9999.
+pub fn LocalMoment.latest() -> LocalMoment { LocalMoment { tick: last_tick } }
+
+pub fn LocalMoment.of(date: Date, time_of_day: TimeOfDay) -> LocalMoment {
+  midnight = epoch_tick + date.day_number() * day
+  LocalMoment { tick: midnight + time_of_day.ms_since_midnight() * 1000 }
+}
+
+pub fn LocalMoment.start_of(date: Date) -> LocalMoment {
+  LocalMoment { tick: epoch_tick + date.day_number() * day }
+}
+
+// Reads a moment such as "2027-01-08T16:30" or "2027-01-08 16:30:15.25". Text with a zone or an
+// offset gives none, since it may be a reading of some other clock.
+pub fn LocalMoment.parse(text: Str) -> LocalMoment? {
+  seconds = if text.size == "2027-01-08T16:30".size { ":00" } else { "" }
+  as_utc = try time.parse("{text}{seconds}Z")
+  LocalMoment { tick: try LocalTick.of(epoch_tick + as_utc.micros()) }
+}
+
+pub fn LocalMoment.date(self) -> Date { time.date(@as_utc()) }
+
+// A TimeOfDay has whole milliseconds, so anything finer is dropped.
+pub fn LocalMoment.time(self) -> TimeOfDay { time.time_of_day(@as_utc()) }
+
+// Moves by time on the clock, open or not. Returns none outside the years 0 to 9999.
+pub fn LocalMoment.plus(self, elapsed: Duration) -> LocalMoment? {
+  LocalMoment { tick: try LocalTick.of(@tick + elapsed.micros()) }
+}
+
+// Returns the time on the clock since `earlier`, open or not.
+pub fn LocalMoment.since(self, earlier: LocalMoment) -> Duration { (@tick - earlier.tick) * 1us }
+
+// The instant at which a clock in UTC shows the same, for std's calendar arithmetic.
+fn LocalMoment.as_utc(self) -> Moment { Moment.epoch() + (@tick - epoch_tick) * 1us }
+
+pub LocalMoment is Shown {
+  fn text(self) -> Text {
+    full = time.format(@as_utc())
+    full.strip_suffix(":00.000Z") else full.strip_suffix(".000Z") else full.trim_suffix("Z")
+  }
+}
+
+pub LocalMoment is FromText {
+  misfit = "must be a local date and time, such as 2027-01-08T16:30"
+
+  fn read(text: Str) -> LocalMoment? { LocalMoment.parse(text) }
+}

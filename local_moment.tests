@@ -1,0 +1,45 @@
+fn reprinted(text: Str) -> Text? { "{try LocalMoment.parse(text)}" }
+
+test "a moment prints as briefly as it can without loss" {
+  expect reprinted("2027-01-08 16:30") == "2027-01-08T16:30"
+  expect reprinted("2027-01-08T00:00:00") == "2027-01-08T00:00"
+  expect reprinted("2027-01-08T16:30:15") == "2027-01-08T16:30:15"
+  expect reprinted("2027-01-08T16:30:00.25") == "2027-01-08T16:30:00.250"
+  expect "{LocalMoment.earliest()}" == "0000-01-01T00:00"
+  expect "{LocalMoment.latest()}" == "9999-12-31T23:59:59.999999"
+}
+
+test "text that isn't a reading of the local clock is refused" {
+  text = each(
+    "",
+    "2027-01-08",
+    "2027-02-29T09:00",
+    "2027-01-08T24:00",
+    "2027-01-08T16:30Z",
+    "2027-01-08T16:30:00Z",
+    "2027-01-08T16:30+01",
+    "2027-01-08T16:30:00+01:00",
+  )
+  expect LocalMoment.parse(text) is none
+}
+
+test "what is printed reads back the same" (moment: LocalMoment) {
+  expect LocalMoment.parse("{moment}") == moment
+}
+
+test "a moment keeps its date and time" (date: Date, time_of_day: TimeOfDay) {
+  moment = LocalMoment.of(date, time_of_day)
+  expect moment.date() == date and moment.time() == time_of_day
+  expect moment.since(LocalMoment.start_of(date)) == time_of_day.ms_since_midnight() * 1ms
+}
+
+test "ticks count from a Monday" (date: Date) {
+  expect LocalMoment.start_of(date).tick / day % 7 + 1 == date.weekday()
+}
+
+test "the clock stops at the ends of its range" {
+  expect LocalMoment.latest().plus(1us) is none
+  expect LocalMoment.earliest().plus(-1us) is none
+  whole_range = LocalMoment.latest().since(LocalMoment.earliest())
+  expect LocalMoment.earliest().plus(whole_range) == LocalMoment.latest()
+}
