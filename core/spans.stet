@@ -1,0 +1,54 @@
+// Sets of ticks, kept as lists of spans.
+
+import ./ticks { Tick }
+
+// The ticks from `start` up to, but not including, `end`.
+pub data Span { start: Tick, end: Tick } where start < end
+
+pub spec fn covers(spans: [Span], tick: Int) -> Bool {
+  any span in spans { span.start <= tick < span.end }
+}
+
+// The spans are in order, and no two of them overlap or touch.
+pub spec fn are_apart(spans: [Span]) -> Bool {
+  every j in 0..spans.size {
+    every i in 0..j { spans[i].end < spans[j].start }
+  }
+}
+
+// Adds a span that starts no earlier than the others, and joins it to the last one if they meet.
+pub fn append(edit spans: List<Span>, span: Span) {
+  proved require are_apart(spans), every other in spans { other.start <= span.start }
+
+  claim are_apart(spans), every other in spans { other.start <= span.start }
+  claim every tick: Int {
+    covers(spans, tick) == (covers(old spans, tick) or span.start <= tick < span.end)
+  }
+
+  if spans.last() is some(last) and span.start <= last.end {
+    spans[spans.size - 1] = Span { start: last.start, end: max(last.end, span.end) }
+  } else {
+    spans.push(span)
+  }
+}
+
+// Sorts the spans, and joins those that overlap or touch.
+pub fn merge(spans: [Span]) -> List<Span> {
+  claim are_apart(result)
+  claim every tick: Int { covers(result, tick) == covers(spans, tick) }
+
+  sorted = spans.sorted_by(span => span.start)
+  var merged = List<Span>()
+  for done, span in sorted {
+    invariant are_apart(merged)
+    invariant every other in merged {
+      every i in done..sorted.size { other.start <= sorted[i].start }
+    }
+
+    invariant every tick: Int { covers(merged, tick) == covers(sorted[..done], tick) }
+
+    append(edit merged, span)
+  }
+
+  merged
+}
