@@ -1,0 +1,60 @@
+// The words that describe when a calendar is open.
+
+import time { TimeOfDay }
+import ./core/ticks { day }
+
+pub type Weekday = monday | tuesday | wednesday | thursday | friday | saturday | sunday
+
+type SinceMidnight = Int where 0 <= it < day
+type Length = Int where 0 < it <= day
+
+// One unbroken run of open hours, which starts on some day and may end on the next.
+pub type Hours { internal readonly opens: SinceMidnight, internal readonly length: Length }
+
+pub Hours is Equal
+
+// The same hours on each of these days, every week. A night shift is listed under the day on which
+// it starts.
+pub data Opening { days: List<Weekday>, hours: Hours }
+
+pub type InvalidHours = unreadable(Text) | same_times(TimeOfDay)
+
+pub InvalidHours is Shown {
+  fn text(self) -> Text {
+    match self {
+      :unreadable(text) => "can't read \"{text}\" as hours, such as 09:00-17:00"
+      :same_times(at) => "hours open and close at {at}; for a whole day, write 00:00-24:00"
+    }
+  }
+}
+
+pub fn Hours.all_day() -> Hours { Hours { opens: 0, length: day } }
+
+// If `closes` is earlier than `opens`, it's on the next day. Equal times are refused, because some
+// people mean a whole day by them and others mean closed.
+pub fn Hours.of(opens: TimeOfDay, closes: TimeOfDay) -> Hours fails InvalidHours {
+  claim fails == (opens == closes)
+  claim if succeeds {
+    result.opens == ticks_of(opens) and (result.opens + result.length) % day == ticks_of(closes)
+  }
+
+  start = ticks_of(opens)
+  end = ticks_of(closes)
+  if start == end { fail :same_times(opens) }
+  Hours { opens: start, length: if start < end { end - start } else { end + day - start } }
+}
+
+// Reads hours such as "09:00-17:00", "22:00-06:00" or "00:00-24:00". A time may have seconds.
+pub fn Hours.parse(text: Str) -> Hours fails InvalidHours {
+  (first, rest) = text.cut('-')
+  opens = TimeOfDay.parse(first.trim()) else fail :unreadable(text)
+  second = rest?.trim() else fail :unreadable(text)
+  if second is "24:00" | "24:00:00" {
+    return Hours { opens: ticks_of(opens), length: day - ticks_of(opens) }
+  }
+
+  closes = TimeOfDay.parse(second) else fail :unreadable(text)
+  Hours.of(opens, closes)
+}
+
+fn ticks_of(time_of_day: TimeOfDay) -> SinceMidnight { time_of_day.ms_since_midnight() * 1000 }
