@@ -1,7 +1,8 @@
 // The words that describe when a calendar is open.
 
 import time { TimeOfDay }
-import ./core/ticks { day }
+import ./core/spans { Span, covers }
+import ./core/ticks { day, week }
 
 pub type Weekday = monday | tuesday | wednesday | thursday | friday | saturday | sunday
 
@@ -58,3 +59,31 @@ pub fn Hours.parse(text: Str) -> Hours fails InvalidHours {
 }
 
 fn ticks_of(time_of_day: TimeOfDay) -> SinceMidnight { time_of_day.ms_since_midnight() * 1000 }
+
+// Whether `tick` is less than the length of these hours after their latest opening on `weekday`.
+internal spec fn Hours.include_weekly(self, weekday: Weekday, tick: Int) -> Bool {
+  (tick - Int(weekday) * day - @opens).floor_mod(week) < @length
+}
+
+// Lays the openings out in the first week.
+internal fn weekly_spans(openings: [Opening]) -> List<Span> {
+  claim every span in result { span.end <= week }
+  claim every place in 0..week {
+    covers(result, place) == any opening in openings {
+      any weekday in opening.days { opening.hours.include_weekly(weekday, place) }
+    }
+  }
+
+  openings.flat_map(opening => opening.days.flat_map(weekday => opening.hours.spans_on(weekday)))
+}
+
+// The end of Sunday's night shift wraps around to the start of the week.
+fn Hours.spans_on(self, weekday: Weekday) -> List<Span> {
+  claim every span in result { span.end <= week }
+  claim every place in 0..week { covers(result, place) == @include_weekly(weekday, place) }
+
+  start = Int(weekday) * day + @opens
+  end = start + @length
+  if end <= week { return [Span { start, end }] }
+  [Span { start, end: week }, Span { start: 0, end: end - week }]
+}

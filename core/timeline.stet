@@ -1,0 +1,91 @@
+// Open hours over all of time, as a series of eras. Each era follows one set of weekly hours.
+
+import ./ticks { Tick, horizon }
+import ./week { Week }
+
+// `week` is an index into the timeline's weeks, since many eras follow the same hours.
+// `open_before` counts the open ticks in all the earlier eras.
+type Era { start: Tick, end: Tick, week: Size, open_before: Tick } where start < end
+
+pub type Timeline { weeks: List<Week>, eras: List<Era> }
+  claim are_sound(@eras, @weeks) and end_of(@eras) == horizon
+
+// The eras follow each other from tick 0 with no gaps, and their counts are right.
+spec fn are_sound(eras: [Era], weeks: [Week]) -> Bool {
+  (every era in eras { era.week < weeks.size and era.open_before <= era.start })
+    and (every j in 0..eras.size {
+      every i in 0..j { eras[i].end <= eras[j].start }
+    })
+    and (eras.size == 0 or (eras[0].start == 0 and eras[0].open_before == 0))
+    and every i in 1..eras.size {
+      eras[i].start == eras[i - 1].end
+        and eras[i].open_before
+          == eras[i - 1].count_before(eras[i - 1].end, weeks[eras[i - 1].week])
+    }
+}
+
+spec fn end_of(eras: [Era]) -> Int {
+  if eras.size == 0 { 0 } else { eras[eras.size - 1].end }
+}
+
+pub spec fn Timeline.has(self, tick: Int) -> Bool {
+  any era in @eras { era.start <= tick < era.end and @weeks[era.week].has(tick) }
+}
+
+// What open time means: the ticks from `start` up to `end` that are open, counted one by one.
+pub spec fn Timeline.open_ticks(self, start: Int, end: Int) -> Int {
+  range_list(start, end).count(tick => @has(tick))
+}
+
+pub fn Timeline.repeating(week: Week) -> Timeline {
+  claim every tick in 0..horizon { result.has(tick) == week.has(tick) }
+
+  Timeline { weeks: [week], eras: [Era { start: 0, end: horizon, week: 0, open_before: 0 }] }
+}
+
+pub fn Timeline.is_open(self, tick: Tick) -> Bool {
+  proved require tick < horizon
+
+  claim result == @has(tick)
+
+  @weeks[@era_at(tick).week].is_open(tick)
+}
+
+// Counts the open ticks before `tick`, with one search among the eras and two in a week.
+pub fn Timeline.count_before(self, tick: Tick) -> Tick {
+  claim result == @open_ticks(0, tick)
+
+  index = @era_index(tick)
+  era = @eras[index]
+  proof @counts_within_era(index, tick)
+  era.count_before(tick, @weeks[era.week])
+}
+
+fn Timeline.era_at(self, tick: Tick) -> Era { @eras[@era_index(tick)] }
+
+fn Timeline.era_index(self, tick: Tick) -> Size {
+  claim result < @eras.size and @eras[result].start <= tick <= @eras[result].end
+  claim tick < @eras[result].end or tick == horizon
+
+  @eras.partition_point(era => era.start <= tick) - 1
+}
+
+fn Era.count_before(self, tick: Tick, week: Week) -> Int {
+  @open_before + week.count_before(tick) - week.count_before(@start)
+}
+
+proof fn Timeline.counts_within_era(self, index: Size, tick: Tick) {
+  require index < @eras.size and @eras[index].start <= tick <= @eras[index].end
+  decreases (index, tick)
+
+  claim @eras[index].count_before(tick, @weeks[@eras[index].week]) == @open_ticks(0, tick)
+
+  era = @eras[index]
+  if tick > era.start {
+    @counts_within_era(index, tick - 1)
+    @weeks[era.week].counts_one_tick(tick - 1)
+    prove @has(tick - 1) == @weeks[era.week].has(tick - 1)
+  } else if index > 0 {
+    @counts_within_era(index - 1, tick)
+  }
+}
