@@ -9,7 +9,7 @@ import ./core/ticks { Tick, day, horizon, week }
 import ./core/timeline { Timeline }
 import ./core/week as weeks { Week }
 import ./hours
-import ./local_moment
+import ./local_moment { LocalTick }
 
 pub type LocalMoment = local_moment.LocalMoment
 pub type Weekday = hours.Weekday
@@ -19,8 +19,27 @@ pub type InvalidHours = hours.InvalidHours
 
 pub const monday_to_friday: List<Weekday> = [:monday, :tuesday, :wednesday, :thursday, :friday]
 
+// The size of a Duration that isn't 0s.
+type Micros = Int where 0 < it <= 1 << 60
+
 // Says which moments are open. A calendar never changes: its methods return new ones.
 pub type Calendar { timeline: Timeline }
+
+// Why there's no moment to give.
+pub type Refusal =
+  | never_opens_again  // The calendar closes for good before enough working time has passed.
+  | never_open_before  // Counting back, the calendar's first opening comes too soon.
+  | out_of_range       // The calendar goes on, but the count leaves the years 0 to 9999.
+
+pub Refusal is Shown {
+  fn text(self) -> Text {
+    match self {
+      :never_opens_again => "the calendar closes for good before that much working time has passed"
+      :never_open_before => "the calendar has never been open for that long before then"
+      :out_of_range => "that much working time reaches outside the years 0 to 9999"
+    }
+  }
+}
 
 // What working time means in the claims: each open microsecond from `from` up to `to`, counted.
 pub spec fn Calendar.open_micros(self, from: LocalMoment, to: LocalMoment) -> Int {
@@ -62,4 +81,72 @@ pub fn Calendar.working_time(self, from: LocalMoment, to: LocalMoment) -> Durati
   claim result.micros() == if from <= to { @open_micros(from, to) } else { -@open_micros(to, from) }
 
   (@timeline.count_before(to.tick) - @timeline.count_before(from.tick)) * 1us
+}
+
+// Returns the earliest moment by which `amount` of working time has passed since `start`. So work
+// that just fills a day ends at closing time, and not the next morning. Adding 0s returns `start`,
+// and adding a negative amount subtracts.
+pub fn Calendar.add(self, start: LocalMoment, amount: Duration) -> LocalMoment fails Refusal {
+  claim never panics
+  claim terminates
+  claim if amount > 0s {
+    fails == (@open_micros(start, LocalMoment.latest()) < amount.micros())
+  }
+
+  claim if amount < 0s {
+    fails == (@open_micros(LocalMoment.earliest(), start) < -amount.micros())
+  }
+
+  claim if amount == 0s { succeeds and result == start }
+  claim if succeeds { @working_time(start, result) == amount }
+
+  if amount > 0s { return @count_forward(start, amount.micros()) }
+  if amount < 0s { return @count_back(start, -amount.micros()) }
+  start
+}
+
+// Returns the latest moment that leaves `amount` of working time before `end`.
+pub fn Calendar.subtract(self, end: LocalMoment, amount: Duration) -> LocalMoment fails Refusal {
+  claim never panics
+  claim terminates
+
+  @add(end, -amount)
+}
+
+fn Calendar.count_forward(self, start: LocalMoment, micros: Micros) -> LocalMoment fails Refusal {
+  claim fails == (@open_micros(start, LocalMoment.latest()) < micros)
+  claim if succeeds {
+    start < result and @open_micros(start, result) == micros and @timeline.has(result.tick - 1)
+  }
+
+  last_used = @timeline.nth_open(@timeline.count_before(start.tick) + micros - 1)
+  if last_used is some(tick) and LocalTick.of(tick + 1) is some(due) {
+    return LocalMoment.at_tick(due)
+  }
+
+  goes_on = @timeline.count_before(LocalMoment.latest().tick) < @timeline.count_before(horizon)
+  fail if goes_on { :out_of_range } else { :never_opens_again }
+}
+
+fn Calendar.count_back(self, end: LocalMoment, micros: Micros) -> LocalMoment fails Refusal {
+  claim fails == (@open_micros(LocalMoment.earliest(), end) < micros)
+  claim if succeeds {
+    result < end and @open_micros(result, end) == micros and @is_open(result)
+  }
+
+  count = @timeline.count_before(end.tick) - micros
+  spec first = LocalMoment.earliest().tick
+  proof @timeline.splits_at(0, first, end.tick)
+  proof @timeline.splits_at(0, end.tick, horizon)
+  if count >= 0 and @timeline.nth_open(count) is some(tick) {
+    proof @timeline.splits_at(0, end.tick, tick)
+    proof @timeline.splits_at(0, tick, end.tick)
+    proof @timeline.splits_at(0, first, tick)
+    proof @timeline.splits_at(0, tick, first)
+    proof @timeline.splits_at(tick, tick + 1, first)
+    if LocalTick.of(tick) is some(start) { return LocalMoment.at_tick(start) }
+  }
+
+  goes_on = @timeline.count_before(LocalMoment.earliest().tick) > 0
+  fail if goes_on { :out_of_range } else { :never_open_before }
 }

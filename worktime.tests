@@ -43,3 +43,56 @@ test "working time is exact over all ten thousand years" {
   expect Calendar.always_open().working_time(first, last) == last.since(first)
   expect Calendar.never_open().working_time(first, last) == 0s
 }
+
+test "a deadline crosses nights and weekends" {
+  expect office().add(at("2027-01-04 10:00"), 8h) == at("2027-01-05 10:00")
+  expect office().add(at("2027-01-08 16:30"), 8h) == at("2027-01-11 16:30")
+  expect office().add(at("2027-01-09 12:00"), 1us) == at("2027-01-11 09:00:00.000001")
+}
+
+test "work that just fills a day ends at closing time" {
+  expect office().add(at("2027-01-08 09:00"), 8h) == at("2027-01-08 17:00")
+  expect office().add(at("2027-01-02 12:00"), 40h) == at("2027-01-08 17:00")
+}
+
+test "counting back gives the latest start" {
+  expect office().subtract(at("2027-01-11 17:00"), 8h) == at("2027-01-11 09:00")
+  expect office().subtract(at("2027-01-11 09:00"), 1h) == at("2027-01-08 16:00")
+}
+
+test "a negative amount counts the other way" {
+  expect office().add(at("2027-01-11 09:00"), -1h) == at("2027-01-08 16:00")
+  expect office().subtract(at("2027-01-08 16:30"), -1h) == at("2027-01-11 09:30")
+}
+
+test "no time at all has passed at once, open or not" {
+  calendar = each(office(), Calendar.never_open())
+  expect calendar.add(at("2027-01-09 12:00"), 0s) == at("2027-01-09 12:00")
+  expect calendar.subtract(at("2027-01-09 12:00"), 0s) == at("2027-01-09 12:00")
+}
+
+test "four hundred years are skipped at once" {
+  expect office().add(at("2027-01-04 10:00"), 20_871 * 40h) == at("2427-01-04 10:00")
+  expect office().subtract(at("2027-01-04 10:00"), 20_871 * 40h) == at("1627-01-04 10:00")
+}
+
+test "a calendar that's never open refuses" {
+  expect Calendar.never_open().add(at("2027-01-04 10:00"), 1us) fails :never_opens_again
+  expect Calendar.never_open().subtract(at("2027-01-04 10:00"), 1us) fails :never_open_before
+}
+
+test "a calendar that goes on past the years 0 to 9999 isn't said to have closed" {
+  calendar = open_on([each(Weekday.all)], "09:00-09:01")
+  amount = each(10_000h, Duration.from_seconds(Int.max_value()))
+  expect calendar.add(at("2027-01-04 10:00"), amount) fails :out_of_range
+  expect calendar.subtract(at("2027-01-04 10:00"), amount) fails :out_of_range
+}
+
+test "the first and last moments can be reached" {
+  always = Calendar.always_open()
+  all_time = LocalMoment.latest().since(LocalMoment.earliest())
+  expect always.add(LocalMoment.earliest(), all_time) == LocalMoment.latest()
+  expect always.subtract(LocalMoment.latest(), all_time) == LocalMoment.earliest()
+  expect always.add(LocalMoment.latest(), 1us) fails :out_of_range
+  expect always.subtract(LocalMoment.earliest(), 1us) fails :out_of_range
+}

@@ -29,6 +29,8 @@ spec fn end_of(eras: [Era]) -> Int {
 }
 
 pub spec fn Timeline.has(self, tick: Int) -> Bool {
+  opaque
+
   any era in @eras { era.start <= tick < era.end and @weeks[era.week].has(tick) }
 }
 
@@ -61,6 +63,29 @@ pub fn Timeline.count_before(self, tick: Tick) -> Tick {
   era.count_before(tick, @weeks[era.week])
 }
 
+// Finds the open tick that has `count` open ticks before it, if there are that many.
+pub fn Timeline.nth_open(self, count: Int) -> Tick? {
+  proved require count >= 0
+
+  claim (result is none) == (count >= @open_ticks(0, horizon))
+  claim if result is some(tick) {
+    tick < horizon and @has(tick) and @open_ticks(0, tick) == count
+  }
+
+  index = @eras.partition_point(era => era.open_before <= count) - 1
+  era = @eras[index]
+  week = @weeks[era.week]
+  proof @counts_within_era(index, era.end)
+  if count >= era.count_before(era.end, week) { return none }
+
+  tick =
+    week.nth_open(week.count_before(era.start) + (count - era.open_before), proof_only(era.end))
+  proof week.count_never_falls(tick + 1, era.start)
+  proof week.counts_one_tick(tick)
+  proof @counts_within_era(index, tick)
+  tick
+}
+
 fn Timeline.era_at(self, tick: Tick) -> Era { @eras[@era_index(tick)] }
 
 fn Timeline.era_index(self, tick: Tick) -> Size {
@@ -87,5 +112,11 @@ proof fn Timeline.counts_within_era(self, index: Size, tick: Tick) {
     prove @has(tick - 1) == @weeks[era.week].has(tick - 1)
   } else if index > 0 {
     @counts_within_era(index - 1, tick)
+  }
+}
+
+pub proof fn Timeline.splits_at(self, start: Int, cut: Int, end: Int) {
+  claim if start <= cut <= end {
+    @open_ticks(start, end) == @open_ticks(start, cut) + @open_ticks(cut, end)
   }
 }

@@ -1,7 +1,7 @@
 // Open hours that repeat every week, forever.
 
 import ./spans { Span, are_apart, covers, merge }
-import ./ticks { Tick, week }
+import ./ticks { Tick, horizon, week }
 
 // `open` has the spans of the first week. `totals[i]` is the open time in the first i of them.
 pub type Week { open: List<Span>, totals: List<Tick> }
@@ -9,6 +9,7 @@ pub type Week { open: List<Span>, totals: List<Tick> }
   claim @totals.size == @open.size + 1 and @totals[0] == 0
   claim every i, span in @open { @totals[i + 1] == @totals[i] + span.end - span.start }
   claim every i, span in @open { @totals[i] <= span.start }
+  claim every total in @totals { total <= @totals[@open.size] }
 
 pub spec fn Week.has(self, tick: Int) -> Bool { covers(@open, tick % week) }
 
@@ -25,6 +26,7 @@ pub fn Week.new(spans: [Span]) -> Week {
     invariant totals.size == done + 1 and totals[0] == 0
     invariant every i in 0..done { totals[i + 1] == totals[i] + open[i].end - open[i].start }
     invariant every i in 0..done { totals[i] <= open[i].start }
+    invariant every total in totals { total <= totals[done] }
 
     totals.push(totals[done] + (span.end - span.start))
   }
@@ -46,6 +48,30 @@ pub fn Week.count_before(self, tick: Tick) -> Tick {
   tick / week * @total() + @count_in_first_week(tick % week)
 }
 
+// Finds the open tick that has `count` open ticks before it. Whole weeks are skipped by one
+// division. `limit` is any tick that's known to be later.
+pub fn Week.nth_open(self, count: Tick, limit: ProofOnly<Tick>) -> Tick {
+  proved require count < @count_before(limit)
+
+  claim result < limit and @has(result) and @count_before(result) == count
+
+  rest = count % @total()
+  index = @totals.partition_point(total => total <= rest) - 1
+  place = @open[index].start + (rest - @totals[index])
+  prove @count_in_first_week(place) == rest
+  whole_weeks = count / @total()
+  prove whole_weeks <= limit / week by {
+    prove @count_in_first_week(limit % week) <= @total()
+    if whole_weeks > limit / week { mul_monotonic(limit / week + 1, whole_weeks, @total()) }
+  }
+
+  prove whole_weeks * week + place < horizon by { cases limit == horizon }
+  tick = whole_weeks * week + place
+  prove tick / week == whole_weeks and tick % week == place
+  proof @count_never_falls(limit, tick)
+  tick
+}
+
 fn Week.total(self) -> Tick {
   claim result <= week
 
@@ -53,7 +79,7 @@ fn Week.total(self) -> Tick {
 }
 
 fn Week.count_in_first_week(self, place: Tick) -> Tick {
-  claim result <= place
+  claim result <= place and result <= @total()
 
   index = @first_ending_after(place)
   span = @open.get(index) else return @total()
@@ -69,7 +95,18 @@ fn Week.first_ending_after(self, place: Tick) -> Size {
 
 // The count goes up by one after each open tick, and stays the same after each closed one.
 pub proof fn Week.counts_one_tick(self, tick: Tick) {
-  require tick < ticks.horizon
+  require tick < horizon
 
   claim @count_before(tick + 1) == @count_before(tick) + if @has(tick) { 1 } else { 0 }
+}
+
+pub proof fn Week.count_never_falls(self, earlier: Tick, later: Tick) {
+  decreases later
+
+  claim if earlier <= later { @count_before(earlier) <= @count_before(later) }
+
+  if earlier < later {
+    @count_never_falls(earlier, later - 1)
+    @counts_one_tick(later - 1)
+  }
 }
