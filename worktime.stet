@@ -69,6 +69,33 @@ pub fn Calendar.never_open() -> Calendar {
   Calendar { timeline: Timeline.repeating(Week.new([])) }
 }
 
+// Open when either calendar is, as when two teams cover for each other.
+pub fn Calendar.union(self, other: Calendar) -> Calendar {
+  claim every moment: LocalMoment {
+    result.is_open(moment) == (@is_open(moment) or other.is_open(moment))
+  }
+
+  Calendar { timeline: @timeline.combine(other.timeline, :union) }
+}
+
+// Open when both calendars are, which gives the hours that two teams share.
+pub fn Calendar.intersection(self, other: Calendar) -> Calendar {
+  claim every moment: LocalMoment {
+    result.is_open(moment) == (@is_open(moment) and other.is_open(moment))
+  }
+
+  Calendar { timeline: @timeline.combine(other.timeline, :intersection) }
+}
+
+// Open when this calendar is and `other` isn't, as when lunch is taken out of a day.
+pub fn Calendar.difference(self, other: Calendar) -> Calendar {
+  claim every moment: LocalMoment {
+    result.is_open(moment) == (@is_open(moment) and not other.is_open(moment))
+  }
+
+  Calendar { timeline: @timeline.combine(other.timeline, :difference) }
+}
+
 // With hours of 09:00-17:00, a calendar is open at 09:00 and closed at 17:00.
 pub fn Calendar.is_open(self, moment: LocalMoment) -> Bool {
   claim result == @timeline.has(moment.tick)

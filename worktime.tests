@@ -96,3 +96,21 @@ test "the first and last moments can be reached" {
   expect always.add(LocalMoment.latest(), 1us) fails :out_of_range
   expect always.subtract(LocalMoment.earliest(), 1us) fails :out_of_range
 }
+
+fn hours_in_a_week(calendar: Calendar) -> Duration {
+  calendar.working_time(at("2027-01-04 00:00"), at("2027-01-11 00:00"))
+}
+
+test "two teams' hours combine" {
+  late = open_on([:thursday, :friday, :saturday], "14:00-22:00")
+  expect hours_in_a_week(office().union(late)) == 58h
+  expect hours_in_a_week(office().intersection(late)) == 6h
+  expect hours_in_a_week(office().difference(late)) == 34h
+  expect hours_in_a_week(late.difference(office())) == 18h
+  expect office().intersection(late).add(at("2027-01-04 09:00"), 8h) == at("2027-01-14 16:00")
+}
+
+test "teams whose hours only touch share none" {
+  shared_hours = office().intersection(open_on(monday_to_friday, "17:00-09:00"))
+  expect shared_hours.add(at("2027-01-04 09:00"), 1us) fails :never_opens_again
+}

@@ -21,6 +21,10 @@ pub fn append(edit spans: List<Span>, span: Span) {
   proved require are_apart(spans), every other in spans { other.start <= span.start }
 
   claim are_apart(spans), every other in spans { other.start <= span.start }
+  claim every other in spans {
+    other.end <= span.end or any earlier in old spans { other.end == earlier.end }
+  }
+
   claim every tick: Int {
     covers(spans, tick) == (covers(old spans, tick) or span.start <= tick < span.end)
   }

@@ -1,5 +1,6 @@
 // Open hours over all of time, as a series of eras. Each era follows one set of weekly hours.
 
+import ./operation { Operation }
 import ./ticks { Tick, horizon }
 import ./week { Week }
 
@@ -31,7 +32,13 @@ spec fn end_of(eras: [Era]) -> Int {
 pub spec fn Timeline.has(self, tick: Int) -> Bool {
   opaque
 
-  any era in @eras { era.start <= tick < era.end and @weeks[era.week].has(tick) }
+  open_in(@eras, @weeks, tick)
+}
+
+spec fn open_in(eras: [Era], weeks: [Week], tick: Int) -> Bool {
+  any era in eras {
+    era.start <= tick < era.end and era.week < weeks.size and weeks[era.week].has(tick)
+  }
 }
 
 // What open time means: the ticks from `start` up to `end` that are open, counted one by one.
@@ -43,6 +50,49 @@ pub fn Timeline.repeating(week: Week) -> Timeline {
   claim every tick in 0..horizon { result.has(tick) == week.has(tick) }
 
   Timeline { weeks: [week], eras: [Era { start: 0, end: horizon, week: 0, open_before: 0 }] }
+}
+
+// A new era starts wherever one does in either timeline. Each pair of weeks is combined just once,
+// so a holiday costs the same however detailed the weekly hours are.
+pub fn Timeline.combine(self, other: Timeline, operation: Operation) -> Timeline {
+  claim every tick in 0..horizon {
+    result.has(tick) == operation.is_open(@has(tick), other.has(tick))
+  }
+
+  var weeks = List<Week>(), eras = List<Era>(), combined = Map<(Size, Size), Size>()
+  var start: Tick = 0, left_index: Size = 0, right_index: Size = 0
+  while start < horizon {
+    invariant are_sound(eras, weeks) and end_of(eras) == start
+    invariant start == horizon
+      or @is_in_era(start, left_index) and other.is_in_era(start, right_index)
+    invariant every pair, index in combined {
+      pair.0 < @weeks.size
+        and pair.1 < other.weeks.size
+        and index < weeks.size
+        and weeks[index].is_combination(@weeks[pair.0], other.weeks[pair.1], operation)
+    }
+
+    invariant every tick in 0..start {
+      open_in(eras, weeks, tick) == operation.is_open(@has(tick), other.has(tick))
+    }
+
+    left = @eras[left_index]
+    right = other.eras[right_index]
+    week = copy combined.get_or_insert((left.week, right.week), weeks.size)
+    if week == weeks.size {
+      weeks.push(@weeks[left.week].combine(other.weeks[right.week], operation))
+    }
+
+    end = min(left.end, right.end)
+    proof @follows_era(left_index)
+    proof other.follows_era(right_index)
+    add_era(edit eras, weeks, end, week)
+    if left.end == end { left_index += 1 }
+    if right.end == end { right_index += 1 }
+    start = end
+  }
+
+  Timeline { weeks, eras }
 }
 
 pub fn Timeline.is_open(self, tick: Tick) -> Bool {
@@ -93,6 +143,42 @@ fn Timeline.era_index(self, tick: Tick) -> Size {
   claim tick < @eras[result].end or tick == horizon
 
   @eras.partition_point(era => era.start <= tick) - 1
+}
+
+// Adds an era that runs from where the others end.
+fn add_era(edit eras: List<Era>, weeks: [Week], end: Tick, week: Size) {
+  proved require are_sound(eras, weeks) and end_of(eras) < end and week < weeks.size
+
+  claim are_sound(eras, weeks) and end_of(eras) == end
+  claim every tick in 0..end {
+    open_in(eras, weeks, tick)
+      == if tick < end_of(old eras) {
+        open_in(old eras, weeks, tick)
+      } else {
+        weeks[week].has(tick)
+      }
+  }
+
+  last = eras.last() else return eras.push(Era { start: 0, end, week, open_before: 0 })
+  proof weeks[last.week].count_never_falls(last.start, last.end)
+  eras.push(Era {
+    start: last.end,
+    end,
+    week,
+    open_before: last.count_before(last.end, weeks[last.week]),
+  })
+}
+
+spec fn Timeline.is_in_era(self, tick: Int, index: Int) -> Bool {
+  0 <= index < @eras.size and @eras[index].start <= tick < @eras[index].end
+}
+
+proof fn Timeline.follows_era(self, index: Size) {
+  require index < @eras.size
+
+  claim every tick in @eras[index].start..@eras[index].end {
+    @has(tick) == @weeks[@eras[index].week].has(tick)
+  }
 }
 
 fn Era.count_before(self, tick: Tick, week: Week) -> Int {

@@ -1,6 +1,7 @@
 // Open hours that repeat every week, forever.
 
-import ./spans { Span, are_apart, covers, merge }
+import ./operation { Operation }
+import ./spans { Span, append, are_apart, covers, merge }
 import ./ticks { Tick, horizon, week }
 
 // `open` has the spans of the first week. `totals[i]` is the open time in the first i of them.
@@ -12,6 +13,12 @@ pub type Week { open: List<Span>, totals: List<Tick> }
   claim every total in @totals { total <= @totals[@open.size] }
 
 pub spec fn Week.has(self, tick: Int) -> Bool { covers(@open, tick % week) }
+
+pub spec fn Week.is_combination(self, first: Week, second: Week, operation: Operation) -> Bool {
+  every tick: Tick {
+    @has(tick) == operation.is_open(first.has(tick), second.has(tick))
+  }
+}
 
 // The spans are within the first week. They may overlap, and come in any order.
 pub fn Week.new(spans: [Span]) -> Week {
@@ -39,6 +46,41 @@ pub fn Week.is_open(self, tick: Tick) -> Bool {
 
   place = tick % week
   @open.get(@first_ending_after(place)) is some(span) and span.start <= place
+}
+
+// Returns a later tick, up to which the hours stay as open or as closed as they are at `tick`.
+pub fn Week.steady_until(self, tick: Tick) -> Tick {
+  proved require tick < horizon
+
+  claim tick < result and every later in tick..result { @has(later) == @has(tick) }
+
+  if @open.is_empty() or @open[0] == (Span { start: 0, end: week }) { return horizon }
+
+  place = tick % week
+  week_start = tick - place
+  span = @open.get(@first_ending_after(place)) else return week_start + week
+  week_start + if span.start <= place { span.end } else { span.start }
+}
+
+pub fn Week.combine(self, other: Week, operation: Operation) -> Week {
+  claim result.is_combination(self, other, operation)
+
+  var open = List<Span>(), start: Tick = 0
+  while start < week {
+    invariant start <= week and are_apart(open) and every span in open { span.end <= start }
+    invariant every place in 0..start {
+      covers(open, place) == operation.is_open(@has(place), other.has(place))
+    }
+
+    end = min(week, min(@steady_until(start), other.steady_until(start)))
+    if operation.is_open(@is_open(start), other.is_open(start)) {
+      append(edit open, Span { start, end })
+    }
+
+    start = end
+  }
+
+  Week.new(open)
 }
 
 // Counts the open ticks before `tick`. Whole weeks are counted by one multiplication.
@@ -103,7 +145,9 @@ pub proof fn Week.counts_one_tick(self, tick: Tick) {
 pub proof fn Week.count_never_falls(self, earlier: Tick, later: Tick) {
   decreases later
 
-  claim if earlier <= later { @count_before(earlier) <= @count_before(later) }
+  claim if earlier <= later {
+    0 <= @count_before(later) - @count_before(earlier) <= later - earlier
+  }
 
   if earlier < later {
     @count_never_falls(earlier, later - 1)
