@@ -1,8 +1,9 @@
 // The words that describe when a calendar is open.
 
-import time { TimeOfDay }
+import time { Date, TimeOfDay }
 import ./core/spans { Span, covers }
 import ./core/ticks { day, week }
+import ./local_moment { LocalMoment }
 
 pub type Weekday = monday | tuesday | wednesday | thursday | friday | saturday | sunday
 
@@ -17,6 +18,9 @@ pub Hours is Equal
 // The same hours on each of these days, every week. A night shift is listed under the day on which
 // it starts.
 pub data Opening { days: List<Weekday>, hours: Hours }
+
+// A date with hours of its own. With none, it's a holiday.
+pub data SpecialDay { date: Date, hours: List<Hours> }
 
 pub type InvalidHours = unreadable(Text) | same_times(TimeOfDay)
 
@@ -74,11 +78,13 @@ internal fn weekly_spans(openings: [Opening]) -> List<Span> {
     }
   }
 
-  openings.flat_map(opening => opening.days.flat_map(weekday => opening.hours.spans_on(weekday)))
+  openings.flat_map(
+    opening => opening.days.flat_map(weekday => opening.hours.spans_in_week(weekday))
+  )
 }
 
 // The end of Sunday's night shift wraps around to the start of the week.
-fn Hours.spans_on(self, weekday: Weekday) -> List<Span> {
+fn Hours.spans_in_week(self, weekday: Weekday) -> List<Span> {
   claim every span in result { span.end <= week }
   claim every place in 0..week { covers(result, place) == @include_weekly(weekday, place) }
 
@@ -86,4 +92,31 @@ fn Hours.spans_on(self, weekday: Weekday) -> List<Span> {
   end = start + @length
   if end <= week { return [Span { start, end }] }
   [Span { start, end: week }, Span { start: 0, end: end - week }]
+}
+
+internal fn holiday_spans(dates: [Date]) -> List<Span> {
+  claim every moment: LocalMoment {
+    covers(result, moment.tick) == any date in dates { moment.is_on(date) }
+  }
+
+  dates.map(date => Hours.all_day().span_on(date))
+}
+
+internal spec fn SpecialDay.includes(self, tick: Int) -> Bool {
+  any hours in @hours {
+    0 <= tick - LocalMoment.start_of(@date).tick - hours.opens < hours.length
+  }
+}
+
+internal fn special_spans(days: [SpecialDay]) -> List<Span> {
+  claim every tick: Int {
+    covers(result, tick) == any special in days { special.includes(tick) }
+  }
+
+  days.flat_map(special => special.hours.map(hours => hours.span_on(special.date)))
+}
+
+fn Hours.span_on(self, date: Date) -> Span {
+  start = LocalMoment.start_of(date).tick + @opens
+  Span { start, end: start + @length }
 }

@@ -43,6 +43,11 @@ pub fn LocalMoment.parse(text: Str) -> LocalMoment? {
 
 pub fn LocalMoment.date(self) -> Date { time.date(@as_utc()) }
 
+// The moment is less than a day after the midnight that begins `date`.
+pub spec fn LocalMoment.is_on(self, date: Date) -> Bool {
+  0 <= @tick - LocalMoment.start_of(date).tick < day
+}
+
 // A TimeOfDay has whole milliseconds, so anything finer is dropped.
 pub fn LocalMoment.time(self) -> TimeOfDay { time.time_of_day(@as_utc()) }
 

@@ -4,7 +4,7 @@ pub module
 
 must not panic
 
-import ./core/spans { Span }
+import time { Date }
 import ./core/ticks { Tick, day, horizon, week }
 import ./core/timeline { Timeline }
 import ./core/week as weeks { Week }
@@ -15,6 +15,7 @@ pub type LocalMoment = local_moment.LocalMoment
 pub type Weekday = hours.Weekday
 pub type Hours = hours.Hours
 pub type Opening = hours.Opening
+pub type SpecialDay = hours.SpecialDay
 pub type InvalidHours = hours.InvalidHours
 
 pub const monday_to_friday: List<Weekday> = [:monday, :tuesday, :wednesday, :thursday, :friday]
@@ -60,13 +61,35 @@ pub fn Calendar.weekly(openings: [Opening]) -> Calendar {
 pub fn Calendar.always_open() -> Calendar {
   claim every moment: LocalMoment { result.is_open(moment) }
 
-  Calendar { timeline: Timeline.repeating(Week.new([Span { start: 0, end: week }])) }
+  Calendar { timeline: Timeline.repeating(Week.always_open()) }
 }
 
 pub fn Calendar.never_open() -> Calendar {
   claim every moment: LocalMoment { not result.is_open(moment) }
 
-  Calendar { timeline: Timeline.repeating(Week.new([])) }
+  Calendar { timeline: Timeline.repeating(Week.never_open()) }
+}
+
+// Closes each of these dates from midnight to midnight.
+pub fn Calendar.with_holidays(self, dates: [Date]) -> Calendar {
+  claim every moment: LocalMoment {
+    result.is_open(moment) == (@is_open(moment) and not any date in dates { moment.is_on(date) })
+  }
+
+  @difference(Calendar { timeline: Timeline.during(hours.holiday_spans(dates)) })
+}
+
+// Gives each of these dates its own hours, in place of all that it had from midnight to midnight.
+// Hours that run past midnight are added to the next day's.
+pub fn Calendar.with_special_days(self, days: [SpecialDay]) -> Calendar {
+  claim every moment: LocalMoment {
+    result.is_open(moment)
+      == ((any special in days { special.includes(moment.tick) })
+        or (@is_open(moment) and not any special in days { moment.is_on(special.date) }))
+  }
+
+  special_hours = Calendar { timeline: Timeline.during(hours.special_spans(days)) }
+  @with_holidays(days.map(special => special.date)).union(special_hours)
 }
 
 // Open when either calendar is, as when two teams cover for each other.

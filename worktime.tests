@@ -114,3 +114,72 @@ test "teams whose hours only touch share none" {
   shared_hours = office().intersection(open_on(monday_to_friday, "17:00-09:00"))
   expect shared_hours.add(at("2027-01-04 09:00"), 1us) fails :never_opens_again
 }
+
+fn on(text: Str) -> Date { Date.parse(text) else panic("a mistyped date") }
+
+fn special(date: Str, texts: [Str]) -> SpecialDay {
+  SpecialDay { date: on(date), hours: texts.map(text => Hours.parse(text)) }
+}
+
+test "a deadline steps over holidays, in any order and repeated" {
+  calendar = office().with_holidays([on("2027-03-29"), on("2027-03-26"), on("2027-03-29")])
+  expect calendar.add(at("2027-03-25 16:00"), 8h) == at("2027-03-30 16:00")
+  expect calendar.subtract(at("2027-03-30 16:00"), 8h) == at("2027-03-25 16:00")
+  expect calendar.add(at("2027-03-25 16:00"), 1h) == at("2027-03-25 17:00")
+}
+
+test "a holiday closes its date, and not the shift that starts on it" {
+  nights = open_on(Weekday.all, "22:00-06:00").with_holidays([on("2027-01-05")])
+  expect nights.is_open(at("2027-01-04 23:59")) and not nights.is_open(at("2027-01-05 00:00"))
+  expect not nights.is_open(at("2027-01-05 23:59")) and nights.is_open(at("2027-01-06 00:00"))
+}
+
+test "a special day's hours replace the usual ones" {
+  calendar = office().with_special_days([
+    special("2027-01-09", ["10:00-12:00", "13:00-14:00"]),
+    special("2027-01-08", ["07:00-10:00"]),
+    special("2027-01-07", []),
+  ])
+  expect hours_in_a_week(calendar) == 30h
+  expect calendar.add(at("2027-01-06 17:00"), 6h) == at("2027-01-09 14:00")
+}
+
+test "a special night adds to the next day, even if that's special too" {
+  night = special("2027-01-04", ["22:00-02:00"])
+  morning = special("2027-01-05", ["10:00-11:00"])
+  expect hours_in_a_week(office().with_special_days([night])) == 36h
+  expect hours_in_a_week(office().with_special_days([night, morning])) == 29h
+  expect hours_in_a_week(office().with_special_days([morning, night])) == 29h
+}
+
+test "of a holiday and a special day on one date, the later call wins" {
+  short_day = [special("2027-01-04", ["10:00-11:00"])]
+  holiday = [on("2027-01-04")]
+  expect hours_in_a_week(office().with_holidays(holiday).with_special_days(short_day)) == 33h
+  expect hours_in_a_week(office().with_special_days(short_day).with_holidays(holiday)) == 32h
+}
+
+test "one team covers the other's holiday, but they share none of it" {
+  away = office().with_holidays([on("2027-01-05")])
+  expect hours_in_a_week(away.union(office())) == 40h
+  expect hours_in_a_week(away.intersection(office())) == 32h
+  expect hours_in_a_week(office().difference(away)) == 8h
+}
+
+test "a calendar's last opening can be used up, but not exceeded" {
+  fair = Calendar.never_open().with_special_days([special("9000-06-01", ["10:00-12:00"])])
+  expect fair.add(at("2027-01-04 09:00"), 2h) == at("9000-06-01 12:00")
+  expect fair.add(at("2027-01-04 09:00"), 2h + 1us) fails :never_opens_again
+  expect fair.add(at("9000-06-01 12:00"), 1us) fails :never_opens_again
+  expect fair.subtract(LocalMoment.latest(), 2h) == at("9000-06-01 10:00")
+  expect fair.subtract(LocalMoment.latest(), 2h + 1us) fails :never_open_before
+}
+
+test "the first and last dates can be special" {
+  days = [special("0000-01-01", ["00:00-01:00"]), special("9999-12-31", ["23:00-06:00"])]
+  calendar = Calendar.never_open().with_special_days(days)
+  expect calendar.add(LocalMoment.earliest(), 90m) == at("9999-12-31 23:30")
+  expect calendar.add(LocalMoment.earliest(), 3h) fails :out_of_range
+  expect calendar.subtract(at("2027-01-04 09:00"), 1h) == LocalMoment.earliest()
+  expect calendar.subtract(at("2027-01-04 09:00"), 2h) fails :never_open_before
+}

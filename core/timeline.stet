@@ -1,6 +1,7 @@
 // Open hours over all of time, as a series of eras. Each era follows one set of weekly hours.
 
 import ./operation { Operation }
+import ./spans { Span, covers, merge }
 import ./ticks { Tick, horizon }
 import ./week { Week }
 
@@ -50,6 +51,31 @@ pub fn Timeline.repeating(week: Week) -> Timeline {
   claim every tick in 0..horizon { result.has(tick) == week.has(tick) }
 
   Timeline { weeks: [week], eras: [Era { start: 0, end: horizon, week: 0, open_before: 0 }] }
+}
+
+// Open in these spans and never else. They may overlap, and come in any order.
+pub fn Timeline.during(spans: [Span]) -> Timeline {
+  claim every tick in 0..horizon { result.has(tick) == covers(spans, tick) }
+
+  weeks: List<Week> = [Week.never_open(), Week.always_open()]
+  closed = 0
+  open = 1
+  merged = merge(spans)
+  var eras = List<Era>(), reached: Tick = 0
+  for done, span in merged {
+    invariant are_sound(eras, weeks) and end_of(eras) == reached
+    invariant reached == if done == 0 { 0 } else { merged[done - 1].end }
+    invariant every tick in 0..reached { open_in(eras, weeks, tick) == covers(merged, tick) }
+
+    prove every tick in reached..span.start { not covers(merged, tick) }
+    if reached < span.start { add_era(edit eras, weeks, span.start, closed) }
+    add_era(edit eras, weeks, span.end, open)
+    reached = span.end
+  }
+
+  prove every tick in reached..horizon { not covers(merged, tick) }
+  if reached < horizon { add_era(edit eras, weeks, horizon, closed) }
+  Timeline { weeks, eras }
 }
 
 // A new era starts wherever one does in either timeline. Each pair of weeks is combined just once,

@@ -41,6 +41,18 @@ pub fn Week.new(spans: [Span]) -> Week {
   Week { open, totals }
 }
 
+pub fn Week.always_open() -> Week {
+  claim every tick: Tick { result.has(tick) }
+
+  Week.new([Span { start: 0, end: week }])
+}
+
+pub fn Week.never_open() -> Week {
+  claim every tick: Tick { not result.has(tick) }
+
+  Week.new([])
+}
+
 pub fn Week.is_open(self, tick: Tick) -> Bool {
   claim result == @has(tick)
 
