@@ -5,6 +5,7 @@ pub module
 must not panic
 
 import time { Date }
+import ./core/spans { Span }
 import ./core/ticks { Tick, day, horizon, week }
 import ./core/timeline { Timeline }
 import ./core/week as weeks { Week }
@@ -25,6 +26,18 @@ type Micros = Int where 0 < it <= 1 << 60
 
 // Says which moments are open. A calendar never changes: its methods return new ones.
 pub type Calendar { timeline: Timeline }
+
+// The time from `start` up to, but not including, `end`.
+pub data Stretch { start: LocalMoment, end: LocalMoment } where start < end
+
+pub fn Stretch.length(self) -> Duration { @end.since(@start) }
+
+pub Stretch is Shown {
+  fn text(self) -> Text { "{@start} to {@end}" }
+}
+
+// `stretches` is the open time that was used to reach `due`, earliest first.
+pub data Deadline { due: LocalMoment, stretches: List<Stretch> }
 
 // Why there's no moment to give.
 pub type Refusal =
@@ -68,6 +81,17 @@ pub fn Calendar.never_open() -> Calendar {
   claim every moment: LocalMoment { not result.is_open(moment) }
 
   Calendar { timeline: Timeline.repeating(Week.never_open()) }
+}
+
+// Makes a calendar that's open only in these stretches, which may overlap and come in any order.
+// Combine it with another for what whole dates can't say, such as a pause while a customer replies.
+pub fn Calendar.open_during(stretches: [Stretch]) -> Calendar {
+  claim every moment: LocalMoment {
+    result.is_open(moment) == any stretch in stretches { stretch.start <= moment < stretch.end }
+  }
+
+  open = stretches.map(stretch => Span { start: stretch.start.tick, end: stretch.end.tick })
+  Calendar { timeline: Timeline.during(open) }
 }
 
 // Closes each of these dates from midnight to midnight.
@@ -161,6 +185,40 @@ pub fn Calendar.subtract(self, end: LocalMoment, amount: Duration) -> LocalMomen
   claim terminates
 
   @add(end, -amount)
+}
+
+// Returns what `add` does, along with the open stretches that it consumed. Listing them takes time
+// and memory for each one, so use `add` if only the moment matters.
+pub fn Calendar.deadline(self, start: LocalMoment, amount: Duration) -> Deadline fails Refusal {
+  claim succeeds == (@add(start, amount) returns _)
+  claim if succeeds {
+    result.due == @add(start, amount)
+      and result.stretches == @open_stretches(min(start, result.due), max(start, result.due))
+  }
+
+  claim if succeeds {
+    result.stretches.sum(stretch => stretch.length().micros()) == amount.micros().abs()
+  }
+
+  due = @add(start, amount)
+  Deadline { due, stretches: @open_stretches(min(start, due), max(start, due)) }
+}
+
+// Lists the open time from `from` up to `to`, earliest first. A stretch ends only where the
+// calendar closes or the period does, and not at midnight. There's none if `to` isn't later.
+pub fn Calendar.open_stretches(self, from: LocalMoment, to: LocalMoment) -> List<Stretch> {
+  claim every i in 1..result.size { result[i - 1].end < result[i].start }
+  claim every moment: LocalMoment {
+    (any stretch in result { stretch.start <= moment < stretch.end })
+      == (from <= moment < to and @is_open(moment))
+  }
+
+  claim result.sum(stretch => stretch.length().micros()) == @open_micros(from, to)
+
+  @timeline.open_spans(from.tick, to.tick).map(span => Stretch {
+    start: LocalMoment.at_tick(span.start),
+    end: LocalMoment.at_tick(span.end),
+  })
 }
 
 fn Calendar.count_forward(self, start: LocalMoment, micros: Micros) -> LocalMoment fails Refusal {

@@ -183,3 +183,41 @@ test "the first and last dates can be special" {
   expect calendar.subtract(at("2027-01-04 09:00"), 1h) == LocalMoment.earliest()
   expect calendar.subtract(at("2027-01-04 09:00"), 2h) fails :never_open_before
 }
+
+fn stretch(start: Str, end: Str) -> Stretch { Stretch { start: at(start), end: at(end) } }
+
+test "a deadline lists the stretches that it consumed, whichever way it counts" {
+  consumed = [
+    stretch("2027-01-08 16:30", "2027-01-08 17:00"),
+    stretch("2027-01-11 09:00", "2027-01-11 16:30"),
+  ]
+  expect office().deadline(at("2027-01-08 16:30"), 8h)
+    == Deadline { due: at("2027-01-11 16:30"), stretches: consumed }
+  expect office().deadline(at("2027-01-11 16:30"), -8h)
+    == Deadline { due: at("2027-01-08 16:30"), stretches: consumed }
+  expect office().deadline(at("2027-01-08 16:30"), 0s).stretches.is_empty()
+  expect Calendar.never_open().deadline(at("2027-01-08 16:30"), 8h) fails :never_opens_again
+}
+
+test "a stretch carries on through midnight, the end of a week and a special day" {
+  calendar = open_on([:saturday, :sunday, :monday], "00:00-24:00")
+    .with_special_days([special("2027-01-12", ["00:00-03:00"])])
+  expect calendar.open_stretches(at("2027-01-06 00:00"), at("2027-01-14 00:00"))
+    == [stretch("2027-01-09 00:00", "2027-01-12 03:00")]
+}
+
+test "a period that's empty or backwards has no stretches" {
+  expect office().open_stretches(at("2027-01-04 10:00"), at("2027-01-04 10:00")).is_empty()
+  expect office().open_stretches(at("2027-01-05 10:00"), at("2027-01-04 10:00")).is_empty()
+}
+
+test "all of time can be one stretch" {
+  all_time = Stretch { start: LocalMoment.earliest(), end: LocalMoment.latest() }
+  calendar = office().union(Calendar.always_open().difference(office()))
+  expect calendar.open_stretches(all_time.start, all_time.end) == [all_time]
+}
+
+test "a pause moves a deadline by the working time in it" {
+  pause = Calendar.open_during([stretch("2027-01-04 16:00", "2027-01-05 11:00")])
+  expect office().difference(pause).add(at("2027-01-04 10:00"), 8h) == at("2027-01-05 13:00")
+}

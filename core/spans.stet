@@ -9,6 +9,8 @@ pub spec fn covers(spans: [Span], tick: Int) -> Bool {
   any span in spans { span.start <= tick < span.end }
 }
 
+pub spec fn total_length(spans: [Span]) -> Int { spans.sum(span => span.end - span.start) }
+
 // The spans are in order, and no two of them overlap or touch.
 pub spec fn are_apart(spans: [Span]) -> Bool {
   every j in 0..spans.size {
@@ -27,6 +29,10 @@ pub fn append(edit spans: List<Span>, span: Span) {
 
   claim every tick: Int {
     covers(spans, tick) == (covers(old spans, tick) or span.start <= tick < span.end)
+  }
+
+  claim if (old spans).all(other => other.end <= span.start) {
+    total_length(spans) == total_length(old spans) + span.end - span.start
   }
 
   if spans.last() is some(last) and span.start <= last.end {

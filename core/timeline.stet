@@ -1,7 +1,7 @@
 // Open hours over all of time, as a series of eras. Each era follows one set of weekly hours.
 
 import ./operation { Operation }
-import ./spans { Span, covers, merge }
+import ./spans { Span, append, are_apart, covers, merge, total_length }
 import ./ticks { Tick, horizon }
 import ./week { Week }
 
@@ -160,6 +160,40 @@ pub fn Timeline.nth_open(self, count: Int) -> Tick? {
   proof week.counts_one_tick(tick)
   proof @counts_within_era(index, tick)
   tick
+}
+
+// Lists the open time from `start` up to `end`. A span carries on across weeks and eras, and an era
+// that's always open or always closed takes one step, however long it is.
+pub fn Timeline.open_spans(self, start: Tick, end: Tick) -> List<Span> {
+  claim are_apart(result) and every span in result { start <= span.start and span.end <= end }
+  claim every tick in start..end { covers(result, tick) == @has(tick) }
+  claim total_length(result) == @open_ticks(start, end)
+
+  var open = List<Span>(), reached = start
+  while reached < end {
+    invariant start <= reached <= max(start, end) and are_apart(open)
+    invariant every span in open { start <= span.start and span.end <= reached }
+    invariant every tick in start..reached { covers(open, tick) == @has(tick) }
+    invariant total_length(open) == @open_ticks(start, reached)
+
+    next = min(end, @steady_until(reached))
+    proof @splits_at(start, reached, next)
+    prove @open_ticks(reached, next) == if @has(reached) { next - reached } else { 0 }
+    if @is_open(reached) { append(edit open, Span { start: reached, end: next }) }
+    reached = next
+  }
+
+  open
+}
+
+fn Timeline.steady_until(self, tick: Tick) -> Tick {
+  proved require tick < horizon
+
+  claim tick < result and every later in tick..result { @has(later) == @has(tick) }
+
+  era = @era_at(tick)
+  proof @follows_era(@era_index(tick))
+  min(era.end, @weeks[era.week].steady_until(tick))
 }
 
 fn Timeline.era_at(self, tick: Tick) -> Era { @eras[@era_index(tick)] }
