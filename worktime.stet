@@ -6,7 +6,7 @@ must not panic
 
 import time { Date }
 import ./core/spans { Span }
-import ./core/ticks { Tick, day, horizon, week }
+import ./core/ticks { horizon }
 import ./core/timeline { Timeline }
 import ./core/week as weeks { Week }
 import ./hours
@@ -92,6 +92,14 @@ pub fn Calendar.open_during(stretches: [Stretch]) -> Calendar {
 
   open = stretches.map(stretch => Span { start: stretch.start.tick, end: stretch.end.tick })
   Calendar { timeline: Timeline.during(open) }
+}
+
+// Makes a calendar that opens at `start` and never closes. Combine it with another to change or end
+// that one's hours for good. A stretch can't do that, since the old hours come back after it.
+pub fn Calendar.open_from(start: LocalMoment) -> Calendar {
+  claim every moment: LocalMoment { result.is_open(moment) == (moment >= start) }
+
+  Calendar { timeline: Timeline.during([Span { start: start.tick, end: horizon }]) }
 }
 
 // Closes each of these dates from midnight to midnight.

@@ -221,3 +221,17 @@ test "a pause moves a deadline by the working time in it" {
   pause = Calendar.open_during([stretch("2027-01-04 16:00", "2027-01-05 11:00")])
   expect office().difference(pause).add(at("2027-01-04 10:00"), 8h) == at("2027-01-05 13:00")
 }
+
+test "weekly hours can change from a date on" {
+  after_move = Calendar.open_from(at("2027-01-06 00:00"))
+  mornings = open_on(monday_to_friday, "08:00-12:00")
+  calendar = office().difference(after_move).union(mornings.intersection(after_move))
+  expect hours_in_a_week(calendar) == 28h
+  expect calendar.add(at("2027-01-11 00:00"), 20_871 * 20h) == at("2427-01-08 12:00")
+}
+
+test "an office that has shut for good never opens again" {
+  calendar = office().difference(Calendar.open_from(at("2027-01-05 12:00")))
+  expect calendar.add(at("2027-01-04 12:00"), 8h) == at("2027-01-05 12:00")
+  expect calendar.add(at("2027-01-04 12:01"), 8h) fails :never_opens_again
+}
