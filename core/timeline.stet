@@ -79,18 +79,21 @@ pub fn Timeline.during(spans: [Span]) -> Timeline {
 }
 
 // A new era starts wherever one does in either timeline. Each pair of weeks is combined just once,
-// so a holiday costs the same however detailed the weekly hours are.
+// and equal results are kept once, so a holiday costs the same however detailed the weekly hours
+// are, and weeks don't pile up as a calendar is combined again and again.
 pub fn Timeline.combine(self, other: Timeline, operation: Operation) -> Timeline {
   claim every tick in 0..horizon {
     result.has(tick) == operation.is_open(@has(tick), other.has(tick))
   }
 
-  var weeks = List<Week>(), eras = List<Era>(), combined = Map<(Size, Size), Size>()
+  var weeks = List<Week>(), eras = List<Era>()
+  var index_of_week = Map<Week, Size>(), combined = Map<(Size, Size), Size>()
   var start: Tick = 0, left_index: Size = 0, right_index: Size = 0
   while start < horizon {
     invariant are_sound(eras, weeks) and end_of(eras) == start
     invariant start == horizon
       or @is_in_era(start, left_index) and other.is_in_era(start, right_index)
+    invariant every hours, index in index_of_week { index < weeks.size and weeks[index] == hours }
     invariant every pair, index in combined {
       pair.0 < @weeks.size
         and pair.1 < other.weeks.size
@@ -104,9 +107,13 @@ pub fn Timeline.combine(self, other: Timeline, operation: Operation) -> Timeline
 
     left = @eras[left_index]
     right = other.eras[right_index]
-    week = copy combined.get_or_insert((left.week, right.week), weeks.size)
-    if week == weeks.size {
-      weeks.push(@weeks[left.week].combine(other.weeks[right.week], operation))
+    pair = (left.week, right.week)
+    week = combined.get(pair) else {
+      hours = @weeks[left.week].combine(other.weeks[right.week], operation)
+      index = copy index_of_week.get_or_insert(hours, weeks.size)
+      if index == weeks.size { weeks.push(hours) }
+      combined[pair] = index
+      index
     }
 
     end = min(left.end, right.end)
