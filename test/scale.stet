@@ -1,0 +1,74 @@
+// Runs the package on the largest calendars and periods, checks the answers and prints the times.
+
+import time { Date, TimeOfDay }
+import worktime { Calendar, Hours, LocalMoment, Opening, SpecialDay, Weekday, monday_to_friday }
+
+// The years 0 to 9999 are a whole number of weeks.
+const all_weeks = 521_775
+
+data WrongAnswer { job: Text }
+
+fn timed(job: Str, is_right: fn() -> Bool fails worktime.Refusal) {
+  started = Clock.monotonic()
+  if not is_right() { fail WrongAnswer { job } }
+  Console.print("{(Clock.monotonic() - started).ms()} ms: {job}")
+}
+
+// Open for the first half of each minute, which makes 10,080 stretches in a week.
+fn half_minutes() -> Calendar {
+  var openings = List<Opening>()
+  for minute in 0..24 * 60 {
+    opens = TimeOfDay.from_ms_since_midnight(minute * 60_000)
+    openings.push(Opening { days: Weekday.all, hours: Hours.of(opens, opens.plus(30s)) })
+  }
+
+  Calendar.weekly(openings)
+}
+
+fn main() {
+  first = LocalMoment.earliest()
+  last = LocalMoment.latest()
+  dates = first.date().through(last.date())
+  office = Calendar.weekly([Opening { days: monday_to_friday, hours: Hours.parse("09:00-17:00") }])
+
+  // If these walked through their weeks, the second would take hours.
+  for weeks in [1, 500_000] {
+    timed("a million deadlines, each {weeks.with_noun("week", "weeks")} away", () => {
+      for i in 0..1_000_000 {
+        amount = weeks * 40h + i * 1s
+        if office.working_time(first, office.add(first, amount)) != amount { return false }
+      }
+
+      true
+    })
+  }
+
+  timed("every working day's stretch in 10,000 years", () => {
+    office.deadline(first, all_weeks * 40h).stretches.size == all_weeks * 5
+  })
+
+  timed(
+    "every date as a holiday",
+    () => office.with_holidays(dates).working_time(first, last) == 0s,
+  )
+
+  short_hours = Hours.parse("10:00-11:00")
+  timed("every date as a special day", () => {
+    days = dates.reversed().map(date => SpecialDay { date, hours: [short_hours] })
+    office.with_special_days(days).add(first, dates.size * 1h).date() == last.date()
+  })
+
+  busy = half_minutes()
+  timed("the hours shared by two detailed calendars with 521,775 holidays each", () => {
+    one = busy.with_holidays(dates.filter(date => date.weekday() == 2))
+    another = busy.with_holidays(dates.filter(date => date.weekday() == 4))
+    one.intersection(another).working_time(first, last) == all_weeks * 5 * 12h
+  })
+
+  timed("200 holidays added one at a time to a detailed calendar, then covered by another", () => {
+    var calendar = busy
+    for week in 0..200 { calendar = calendar.with_holidays([dates[week * 7]]) }
+    calendar.working_time(first, last) == (dates.size - 200) * 12h
+      and calendar.union(busy).working_time(first, last) == dates.size * 12h
+  })
+}
