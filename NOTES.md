@@ -6,6 +6,7 @@ SPEC.md is silent on these. Each has the answer that the package gives today.
 - **Does a holiday cancel a night shift that starts on it?** Only up to midnight. A holiday is its date, from midnight to midnight, whichever shift those hours belong to.
 - **Is no working time at all refused by a calendar that never opens again?** No. It has passed at once, so the deadline is the start, open or not.
 - **What if the clocks change?** "One local clock" is read as a clock on which every day has 24 hours. A shift that spans a change to or from summer time counts as the clock shows it, which is an hour more or less than really passed.
+- **What if a date is both a holiday and a special day?** The later call wins, as it does when a special night runs into a holiday.
 
 ## Rules that must always hold
 1. Working time between two moments is the time that the calendar is open between them, so it's exactly the sum of its parts, wherever the period is cut.
@@ -15,3 +16,8 @@ SPEC.md is silent on these. Each has the answer that the package gives today.
 5. A calendar is open in the hours that I described and no others. A holiday is closed all day, and a special day has its own hours in place of the usual ones.
 6. The stretches of a deadline are all the open time that it consumed, in order, with nothing closed and nothing twice.
 7. A deadline centuries away comes as quickly as tomorrow's.
+
+## Other rules
+- A date that's listed twice in one call of `with_special_days` gets the hours of both entries.
+- A stretch has to end after it starts. Building one that doesn't is the caller's mistake, and panics.
+- `LocalMoment.parse` takes a T or a space before the time, and drops digits finer than a microsecond. It refuses a zone or an offset.

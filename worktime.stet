@@ -1,4 +1,8 @@
 // Calendars of open hours, and arithmetic on the working time in them.
+//
+// Make a calendar with `Calendar.weekly`, give it holidays and special days, and combine it with
+// others. Then `deadline`, `add`, `subtract` and `working_time` count only the time that it's open.
+// All times are readings of one local clock, on which every day has 24 hours.
 
 pub module
 
@@ -48,8 +52,8 @@ pub type Refusal =
 pub Refusal is Shown {
   fn text(self) -> Text {
     match self {
-      :never_opens_again => "the calendar closes for good before that much working time has passed"
-      :never_open_before => "the calendar has never been open for that long before then"
+      :never_opens_again => "the calendar will never be open for that much more time"
+      :never_open_before => "the calendar was never open for that much time before then"
       :out_of_range => "that much working time reaches outside the years 0 to 9999"
     }
   }
