@@ -64,11 +64,6 @@ pub proof fn a_moment_that_exists_is_found(
   require 0s <= amount <= calendar.working_time(from, to)
 
   claim calendar.add(from, amount) returns _ and calendar.subtract(to, amount) returns _
-
-  work_never_outruns_the_clock(calendar, LocalMoment.earliest(), from)
-  work_never_outruns_the_clock(calendar, to, LocalMoment.latest())
-  working_time_is_the_sum_of_its_parts(calendar, from, to, LocalMoment.latest())
-  working_time_is_the_sum_of_its_parts(calendar, LocalMoment.earliest(), from, to)
 }
 
 pub proof fn a_calendar_that_never_opens_again_refuses(

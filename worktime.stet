@@ -255,14 +255,13 @@ fn Calendar.count_back(self, end: LocalMoment, micros: Micros) -> LocalMoment fa
   }
 
   count = @timeline.count_before(end.tick) - micros
+
+  // Counts start before the year 0, so the proof splits them at its first tick and at the answer.
   spec first = LocalMoment.earliest().tick
-  proof @timeline.splits_at(0, first, end.tick)
   proof @timeline.splits_at(0, end.tick, horizon)
   if count >= 0 and @timeline.nth_open(count) is some(tick) {
     proof @timeline.splits_at(0, end.tick, tick)
-    proof @timeline.splits_at(0, tick, end.tick)
     proof @timeline.splits_at(0, first, tick)
-    proof @timeline.splits_at(0, tick, first)
     proof @timeline.splits_at(tick, tick + 1, first)
     if LocalTick.of(tick) is some(start) { return LocalMoment.at_tick(start) }
   }

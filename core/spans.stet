@@ -50,11 +50,6 @@ pub fn merge(spans: [Span]) -> List<Span> {
   sorted = spans.sorted_by(span => span.start)
   var merged = List<Span>()
   for done, span in sorted {
-    invariant are_apart(merged)
-    invariant every other in merged {
-      every i in done..sorted.size { other.start <= sorted[i].start }
-    }
-
     invariant every tick: Int { covers(merged, tick) == covers(sorted[..done], tick) }
 
     append(edit merged, span)

@@ -67,13 +67,11 @@ pub fn Timeline.during(spans: [Span]) -> Timeline {
     invariant reached == if done == 0 { 0 } else { merged[done - 1].end }
     invariant every tick in 0..reached { open_in(eras, weeks, tick) == covers(merged, tick) }
 
-    prove every tick in reached..span.start { not covers(merged, tick) }
     if reached < span.start { add_era(edit eras, weeks, span.start, closed) }
     add_era(edit eras, weeks, span.end, open)
     reached = span.end
   }
 
-  prove every tick in reached..horizon { not covers(merged, tick) }
   if reached < horizon { add_era(edit eras, weeks, horizon, closed) }
   Timeline { weeks, eras }
 }
@@ -180,12 +178,12 @@ pub fn Timeline.open_spans(self, start: Tick, end: Tick) -> List<Span> {
   while reached < end {
     invariant start <= reached <= max(start, end) and are_apart(open)
     invariant every span in open { start <= span.start and span.end <= reached }
+
+    // The spans so far are exactly the open time that has been passed.
     invariant every tick in start..reached { covers(open, tick) == @has(tick) }
     invariant total_length(open) == @open_ticks(start, reached)
 
     next = min(end, @steady_until(reached))
-    proof @splits_at(start, reached, next)
-    prove @open_ticks(reached, next) == if @has(reached) { next - reached } else { 0 }
     if @is_open(reached) { append(edit open, Span { start: reached, end: next }) }
     reached = next
   }
@@ -262,7 +260,6 @@ proof fn Timeline.counts_within_era(self, index: Size, tick: Tick) {
   if tick > era.start {
     @counts_within_era(index, tick - 1)
     @weeks[era.week].counts_one_tick(tick - 1)
-    prove @has(tick - 1) == @weeks[era.week].has(tick - 1)
   } else if index > 0 {
     @counts_within_era(index - 1, tick)
   }

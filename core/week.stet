@@ -114,12 +114,9 @@ pub fn Week.nth_open(self, count: Tick, limit: ProofOnly<Tick>) -> Tick {
   place = @open[index].start + (rest - @totals[index])
   prove @count_in_first_week(place) == rest
   whole_weeks = count / @total()
-  prove whole_weeks <= limit / week by {
-    prove @count_in_first_week(limit % week) <= @total()
-    if whole_weeks > limit / week { mul_monotonic(limit / week + 1, whole_weeks, @total()) }
-  }
+  prove whole_weeks <= limit / week
 
-  prove whole_weeks * week + place < horizon by { cases limit == horizon }
+  prove whole_weeks * week + place < horizon
   tick = whole_weeks * week + place
   prove tick / week == whole_weeks and tick % week == place
   proof @count_never_falls(limit, tick)
