@@ -67,7 +67,7 @@ These hold for every calendar and every moment. The claims are in worktime.stet 
 - Both always finish. They refuse exactly when the years 0 to 9999 hold too little working time in that direction, so a calendar that never opens again refuses any positive amount.
 - Each calendar in the first table is open exactly when the table says, given where its dates and weekdays fall on the clock.
 - Stretches are in order, never touch, and cover exactly the open time in their period. A deadline's add up to its amount.
-- No call panics.
+- No call into the package panics. Building a `Stretch` that doesn't end after it starts does, in the caller.
 
 ## What's only tested
 - Placing dates and weekdays on the clock, and reading and printing moments and hours.

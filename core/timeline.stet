@@ -80,6 +80,7 @@ pub fn Timeline.during(spans: [Span]) -> Timeline {
 // and equal results are kept once, so a holiday costs the same however detailed the weekly hours
 // are, and weeks don't pile up as a calendar is combined again and again.
 pub fn Timeline.combine(self, other: Timeline, operation: Operation) -> Timeline {
+  claim terminates
   claim every tick in 0..horizon {
     result.has(tick) == operation.is_open(@has(tick), other.has(tick))
   }
@@ -88,6 +89,7 @@ pub fn Timeline.combine(self, other: Timeline, operation: Operation) -> Timeline
   var index_of_week = Map<Week, Size>(), combined = Map<(Size, Size), Size>()
   var start: Tick = 0, left_index: Size = 0, right_index: Size = 0
   while start < horizon {
+    decreases horizon - start
     invariant are_sound(eras, weeks) and end_of(eras) == start
     invariant start == horizon
       or @is_in_era(start, left_index) and other.is_in_era(start, right_index)
@@ -170,12 +172,14 @@ pub fn Timeline.nth_open(self, count: Int) -> Tick? {
 // Lists the open time from `start` up to `end`. A span carries on across weeks and eras, and an era
 // that's always open or always closed takes one step, however long it is.
 pub fn Timeline.open_spans(self, start: Tick, end: Tick) -> List<Span> {
+  claim terminates
   claim are_apart(result) and every span in result { start <= span.start and span.end <= end }
   claim every tick in start..end { covers(result, tick) == @has(tick) }
   claim total_length(result) == @open_ticks(start, end)
 
   var open = List<Span>(), reached = start
   while reached < end {
+    decreases end - reached
     invariant start <= reached <= max(start, end) and are_apart(open)
     invariant every span in open { start <= span.start and span.end <= reached }
 

@@ -79,6 +79,7 @@ pub fn Week.combine(self, other: Week, operation: Operation) -> Week {
 
   var open = List<Span>(), start: Tick = 0
   while start < week {
+    decreases week - start
     invariant start <= week and are_apart(open) and every span in open { span.end <= start }
     invariant every place in 0..start {
       covers(open, place) == operation.is_open(@has(place), other.has(place))
