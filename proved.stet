@@ -54,6 +54,18 @@ pub proof fn counting_back_gives_the_latest_moment_with_enough_time(
   }
 }
 
+// This carries the two laws above over to negative amounts.
+pub proof fn a_negative_amount_counts_the_other_way(
+  calendar: Calendar,
+  moment: LocalMoment,
+  amount: Duration,
+) {
+  claim if calendar.add(moment, amount) returns due { calendar.subtract(moment, -amount) == due }
+  claim if calendar.subtract(moment, amount) returns start {
+    calendar.add(moment, -amount) == start
+  }
+}
+
 // Nobody is told that there's no deadline when there is one.
 pub proof fn a_moment_that_exists_is_found(
   calendar: Calendar,

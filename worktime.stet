@@ -191,10 +191,21 @@ pub fn Calendar.add(self, start: LocalMoment, amount: Duration) -> LocalMoment f
   start
 }
 
-// Returns the latest moment that leaves `amount` of working time before `end`.
+// Returns the latest moment that leaves `amount` of working time before `end`. Subtracting 0s
+// returns `end`, and subtracting a negative amount adds.
 pub fn Calendar.subtract(self, end: LocalMoment, amount: Duration) -> LocalMoment fails Refusal {
   claim never panics
   claim terminates
+  claim if amount > 0s {
+    fails == (@open_micros(LocalMoment.earliest(), end) < amount.micros())
+  }
+
+  claim if amount < 0s {
+    fails == (@open_micros(end, LocalMoment.latest()) < -amount.micros())
+  }
+
+  claim if amount == 0s { succeeds and result == end }
+  claim if succeeds { @working_time(result, end) == amount }
 
   @add(end, -amount)
 }

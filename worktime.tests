@@ -63,6 +63,8 @@ test "counting back gives the latest start" {
 test "a negative amount counts the other way" {
   expect office().add(at("2027-01-11 09:00"), -1h) == at("2027-01-08 16:00")
   expect office().subtract(at("2027-01-08 16:30"), -1h) == at("2027-01-11 09:30")
+  expect office().subtract(at("2027-01-04 09:00"), -20_871 * 40h) == at("2427-01-01 17:00")
+  expect Calendar.never_open().subtract(at("2027-01-04 09:00"), -2000h) fails :never_opens_again
 }
 
 test "no time at all has passed at once, open or not" {
