@@ -53,7 +53,7 @@ Hours come from `Hours.parse("09:00-17:00")` or `Hours.of(opens, closes)`. They 
 | `deadline(start, amount)` | What `add` does, with the open stretches that it consumed. |
 | `open_stretches(from, to)` | The open stretches in a period. |
 
-An amount of `0s` gives back the same moment, and a negative one counts the other way. If there's no such moment, the call fails with a `Refusal`: `:never_opens_again`, `:never_open_before` when counting back, or `:out_of_range` if the calendar goes on but the count leaves the years 0 to 9999.
+An amount of `0s` gives back the same moment, and a negative one counts the other way. If there's no such moment, the call fails with a `Refusal`: `:never_opens_again` if the calendar closes for good too soon, `:never_open_before` for the same when counting back, or `:out_of_range` if the calendar has the time but the answer is outside the years 0 to 9999.
 
 The first four calls skip whole weeks at once, and find holidays by binary search. The last two take time and memory for each stretch. Making a calendar copies the one that it starts from, so pass many holidays in one call.
 

@@ -47,7 +47,7 @@ pub data Deadline { due: LocalMoment, stretches: List<Stretch> }
 pub type Refusal =
   | never_opens_again  // The calendar closes for good before enough working time has passed.
   | never_open_before  // Counting back, the calendar's first opening comes too soon.
-  | out_of_range       // The calendar goes on, but the count leaves the years 0 to 9999.
+  | out_of_range       // There is such a moment, but it's outside the years 0 to 9999.
 
 pub Refusal is Shown {
   fn text(self) -> Text {
@@ -255,8 +255,8 @@ fn Calendar.count_forward(self, start: LocalMoment, micros: Micros) -> LocalMome
     return LocalMoment.at_tick(due)
   }
 
-  goes_on = @timeline.count_before(LocalMoment.latest().tick) < @timeline.count_before(horizon)
-  fail if goes_on { :out_of_range } else { :never_opens_again }
+  has_enough = last_used is not none or @timeline.opens_in_last_week()
+  fail if has_enough { :out_of_range } else { :never_opens_again }
 }
 
 fn Calendar.count_back(self, end: LocalMoment, micros: Micros) -> LocalMoment fails Refusal {
@@ -277,6 +277,6 @@ fn Calendar.count_back(self, end: LocalMoment, micros: Micros) -> LocalMoment fa
     if LocalTick.of(tick) is some(start) { return LocalMoment.at_tick(start) }
   }
 
-  goes_on = @timeline.count_before(LocalMoment.earliest().tick) > 0
-  fail if goes_on { :out_of_range } else { :never_open_before }
+  has_enough = count >= 0 or @timeline.opens_in_first_week()
+  fail if has_enough { :out_of_range } else { :never_open_before }
 }

@@ -186,6 +186,13 @@ test "the first and last dates can be special" {
   expect calendar.subtract(at("2027-01-04 09:00"), 2h) fails :never_open_before
 }
 
+test "a calendar that closes for good as the year 9999 ends isn't said to go on" {
+  (text, length) = each(("00:00-24:00", 24h), ("23:00-06:00", 7h))
+  calendar = Calendar.never_open().with_special_days([special("9999-12-31", [text])])
+  expect calendar.add(at("2027-01-04 09:00"), length) fails :out_of_range
+  expect calendar.add(at("2027-01-04 09:00"), length + 1us) fails :never_opens_again
+}
+
 fn stretch(start: Str, end: Str) -> Stretch { Stretch { start: at(start), end: at(end) } }
 
 test "a deadline lists the stretches that it consumed, whichever way it counts" {

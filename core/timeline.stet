@@ -169,6 +169,13 @@ pub fn Timeline.nth_open(self, count: Int) -> Tick? {
   tick
 }
 
+// The first week stands for all the weeks before it, and the last for all the weeks after it.
+pub fn Timeline.opens_in_first_week(self) -> Bool { @count_before(ticks.week) > 0 }
+
+pub fn Timeline.opens_in_last_week(self) -> Bool {
+  @count_before(horizon - ticks.week) < @count_before(horizon)
+}
+
 // Lists the open time from `start` up to `end`. A span carries on across weeks and eras, and an era
 // that's always open or always closed takes one step, however long it is.
 pub fn Timeline.open_spans(self, start: Tick, end: Tick) -> List<Span> {
