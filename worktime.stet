@@ -9,6 +9,7 @@ pub module
 must not panic
 
 import time { Date }
+import ./core/endless
 import ./core/spans { Span }
 import ./core/ticks { horizon }
 import ./core/timeline { Timeline }
@@ -62,6 +63,24 @@ pub Refusal is Shown {
 // What working time means in the claims: each open microsecond from `from` up to `to`, counted.
 pub spec fn Calendar.open_micros(self, from: LocalMoment, to: LocalMoment) -> Int {
   @timeline.open_ticks(from.tick, to.tick)
+}
+
+// What the reasons mean in the claims, for a count of `micros` from `start` that was refused. They
+// ask whether the calendar has that much open time on a clock with no first or last year.
+pub spec fn Calendar.true_reason(self, start: LocalMoment, micros: Int) -> Refusal {
+  if micros > 0 {
+    if endless.has_enough_after(@timeline, start.tick, micros) {
+      :out_of_range
+    } else {
+      :never_opens_again
+    }
+  } else {
+    if endless.has_enough_before(@timeline, start.tick, -micros) {
+      :out_of_range
+    } else {
+      :never_open_before
+    }
+  }
 }
 
 // Makes a calendar that's the same every week. Openings may overlap, and come in any order.
@@ -185,6 +204,7 @@ pub fn Calendar.add(self, start: LocalMoment, amount: Duration) -> LocalMoment f
 
   claim if amount == 0s { succeeds and result == start }
   claim if succeeds { @working_time(start, result) == amount }
+  claim if fails reason { reason == @true_reason(start, amount.micros()) }
 
   if amount > 0s { return @count_forward(start, amount.micros()) }
   if amount < 0s { return @count_back(start, -amount.micros()) }
@@ -206,6 +226,7 @@ pub fn Calendar.subtract(self, end: LocalMoment, amount: Duration) -> LocalMomen
 
   claim if amount == 0s { succeeds and result == end }
   claim if succeeds { @working_time(result, end) == amount }
+  claim if fails reason { reason == @true_reason(end, -amount.micros()) }
 
   @add(end, -amount)
 }
@@ -214,6 +235,7 @@ pub fn Calendar.subtract(self, end: LocalMoment, amount: Duration) -> LocalMomen
 // and memory for each one, so use `add` if only the moment matters.
 pub fn Calendar.deadline(self, start: LocalMoment, amount: Duration) -> Deadline fails Refusal {
   claim succeeds == (@add(start, amount) returns _)
+  claim if fails reason { reason == @true_reason(start, amount.micros()) }
   claim if succeeds {
     result.due == @add(start, amount)
       and result.stretches == @open_stretches(min(start, result.due), max(start, result.due))
@@ -246,6 +268,7 @@ pub fn Calendar.open_stretches(self, from: LocalMoment, to: LocalMoment) -> List
 
 fn Calendar.count_forward(self, start: LocalMoment, micros: Micros) -> LocalMoment fails Refusal {
   claim fails == (@open_micros(start, LocalMoment.latest()) < micros)
+  claim if fails reason { reason == @true_reason(start, micros) }
   claim if succeeds {
     start < result and @open_micros(start, result) == micros and @timeline.has(result.tick - 1)
   }
@@ -255,12 +278,15 @@ fn Calendar.count_forward(self, start: LocalMoment, micros: Micros) -> LocalMome
     return LocalMoment.at_tick(due)
   }
 
+  proof @timeline.splits_at(0, start.tick, horizon)
+  proof endless.last_week_decides(@timeline, start.tick, micros)
   has_enough = last_used is not none or @timeline.opens_in_last_week()
   fail if has_enough { :out_of_range } else { :never_opens_again }
 }
 
 fn Calendar.count_back(self, end: LocalMoment, micros: Micros) -> LocalMoment fails Refusal {
   claim fails == (@open_micros(LocalMoment.earliest(), end) < micros)
+  claim if fails reason { reason == @true_reason(end, -micros) }
   claim if succeeds {
     result < end and @open_micros(result, end) == micros and @is_open(result)
   }
@@ -277,6 +303,7 @@ fn Calendar.count_back(self, end: LocalMoment, micros: Micros) -> LocalMoment fa
     if LocalTick.of(tick) is some(start) { return LocalMoment.at_tick(start) }
   }
 
+  proof endless.first_week_decides(@timeline, end.tick, micros)
   has_enough = count >= 0 or @timeline.opens_in_first_week()
   fail if has_enough { :out_of_range } else { :never_open_before }
 }

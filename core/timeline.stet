@@ -170,9 +170,16 @@ pub fn Timeline.nth_open(self, count: Int) -> Tick? {
 }
 
 // The first week stands for all the weeks before it, and the last for all the weeks after it.
-pub fn Timeline.opens_in_first_week(self) -> Bool { @count_before(ticks.week) > 0 }
+pub fn Timeline.opens_in_first_week(self) -> Bool {
+  claim result == (@open_ticks(0, ticks.week) > 0)
+
+  @count_before(ticks.week) > 0
+}
 
 pub fn Timeline.opens_in_last_week(self) -> Bool {
+  claim result == (@open_ticks(horizon - ticks.week, horizon) > 0)
+
+  proof @splits_at(0, horizon - ticks.week, horizon)
   @count_before(horizon - ticks.week) < @count_before(horizon)
 }
 
