@@ -1,6 +1,9 @@
 // Laws that relate several calls. This file is only here for its proofs.
 
-import ./worktime { Calendar, LocalMoment }
+import time { Date }
+import ./core/endless { EndlessMoment }
+import ./core/ticks { day, week }
+import ./worktime { Calendar, LocalMoment, Opening, SpecialDay, Stretch }
 
 // The cut may be anywhere, even outside the period.
 pub proof fn working_time_is_the_sum_of_its_parts(
@@ -105,4 +108,59 @@ pub proof fn adding_in_two_steps_gives_the_same_deadline(
   claim if calendar.add(start, first) returns middle and calendar.add(middle, second) returns due {
     calendar.add(start, first + second) == due
   }
+}
+
+// A refusal's reason depends on what a calendar does outside the years 0 to 9999. The laws from
+// here on say that it does there what its caller described, however it was made.
+
+pub proof fn the_endless_clock_extends_the_real_one(calendar: Calendar, moment: LocalMoment) {
+  claim calendar.has(moment.tick) == calendar.is_open(moment)
+}
+
+pub proof fn weekly_hours_repeat_forever(
+  openings: [Opening],
+  moment: LocalMoment,
+  far: EndlessMoment,
+) {
+  require (far.tick - moment.tick) % week == 0
+
+  claim Calendar.weekly(openings).has(far.tick) == Calendar.weekly(openings).is_open(moment)
+}
+
+pub proof fn always_and_never_have_no_end(start: LocalMoment, far: EndlessMoment) {
+  claim Calendar.always_open().has(far.tick) and not Calendar.never_open().has(far.tick)
+  claim Calendar.open_from(start).has(far.tick) == (far.tick >= start.tick)
+}
+
+pub proof fn stretches_never_come_back(stretches: [Stretch], far: EndlessMoment) {
+  claim Calendar.open_during(stretches).has(far.tick)
+    == any stretch in stretches { stretch.start.tick <= far.tick < stretch.end.tick }
+}
+
+pub proof fn calendars_combine_forever(a: Calendar, b: Calendar, far: EndlessMoment) {
+  claim a.union(b).has(far.tick) == (a.has(far.tick) or b.has(far.tick))
+  claim a.intersection(b).has(far.tick) == (a.has(far.tick) and b.has(far.tick))
+  claim a.difference(b).has(far.tick) == (a.has(far.tick) and not b.has(far.tick))
+}
+
+spec fn is_off_the_clock(far: EndlessMoment) -> Bool {
+  far.tick < LocalMoment.earliest().tick or far.tick > LocalMoment.latest().tick
+}
+
+pub proof fn holidays_never_come_back(calendar: Calendar, dates: [Date], far: EndlessMoment) {
+  require is_off_the_clock(far)
+
+  claim calendar.with_holidays(dates).has(far.tick) == calendar.has(far.tick)
+}
+
+// A special night on the last date does run into the year 10000.
+pub proof fn special_days_never_come_back(
+  calendar: Calendar,
+  days: [SpecialDay],
+  far: EndlessMoment,
+) {
+  require is_off_the_clock(far)
+
+  claim calendar.with_special_days(days).has(far.tick)
+    == (calendar.has(far.tick) or any special in days { special.includes(far.tick) })
 }

@@ -65,6 +65,9 @@ pub spec fn Calendar.open_micros(self, from: LocalMoment, to: LocalMoment) -> In
   @timeline.open_ticks(from.tick, to.tick)
 }
 
+// What `is_open` would say of any tick, if the clock had no first or last year.
+internal spec fn Calendar.has(self, tick: Int) -> Bool { endless.is_open(@timeline, tick) }
+
 // What the reasons mean in the claims, for a count of `micros` from `start` that was refused. They
 // ask whether the calendar has that much open time on a clock with no first or last year.
 pub spec fn Calendar.true_reason(self, start: LocalMoment, micros: Int) -> Refusal {
