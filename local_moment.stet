@@ -1,7 +1,7 @@
 // Moments on the local clock.
 
 import time { Date, TimeOfDay }
-import ./core/ticks { day }
+import ./core/ticks { day, week }
 
 // January 1 of the year 0 is a Saturday. The ticks start a whole week before that week does.
 const first_tick = 12 * day
@@ -25,11 +25,19 @@ pub fn LocalMoment.earliest() -> LocalMoment { LocalMoment { tick: first_tick } 
 pub fn LocalMoment.latest() -> LocalMoment { LocalMoment { tick: last_tick } }
 
 pub fn LocalMoment.of(date: Date, time_of_day: TimeOfDay) -> LocalMoment {
+  claim result.as_utc() == date.at(time_of_day)
+  claim result.is_on(date)
+  claim result.time() == time_of_day
+  claim result.date() == date
+
   midnight = epoch_tick + date.day_number() * day
   LocalMoment { tick: midnight + time_of_day.ms_since_midnight() * 1000 }
 }
 
 pub fn LocalMoment.start_of(date: Date) -> LocalMoment {
+  claim result.as_utc() == date.start_of_day()
+  claim result.tick % week == (date.weekday() - 1) * day
+
   LocalMoment { tick: epoch_tick + date.day_number() * day }
 }
 
@@ -53,11 +61,19 @@ pub fn LocalMoment.time(self) -> TimeOfDay { time.time_of_day(@as_utc()) }
 
 // Moves by time on the clock, open or not. Returns none outside the years 0 to 9999.
 pub fn LocalMoment.plus(self, elapsed: Duration) -> LocalMoment? {
+  claim (result is not none)
+    == (LocalMoment.earliest().since(self) <= elapsed <= LocalMoment.latest().since(self))
+  claim if result is some(moved) { moved.since(self) == elapsed }
+
   LocalMoment { tick: try LocalTick.of(@tick + elapsed.micros()) }
 }
 
 // Returns the time on the clock since `earlier`, open or not.
-pub fn LocalMoment.since(self, earlier: LocalMoment) -> Duration { (@tick - earlier.tick) * 1us }
+pub fn LocalMoment.since(self, earlier: LocalMoment) -> Duration {
+  claim result == @as_utc() - earlier.as_utc()
+
+  (@tick - earlier.tick) * 1us
+}
 
 // The instant at which a clock in UTC shows the same, for std's calendar arithmetic.
 fn LocalMoment.as_utc(self) -> Moment { Moment.epoch() + (@tick - epoch_tick) * 1us }
