@@ -9,6 +9,28 @@ test "a moment prints as briefly as it can without loss" {
   expect "{LocalMoment.latest()}" == "9999-12-31T23:59:59.999999"
 }
 
+test "digits finer than a microsecond are dropped, before 1970 too" {
+  year = each("1960", "2027")
+  expect reprinted("{year}-01-08T16:30:00.1234569") == "{year}-01-08T16:30:00.123456"
+  expect LocalMoment.parse("9999-12-31T23:59:59.9999999") == LocalMoment.latest()
+}
+
+test "a leap second is read as the next midnight" {
+  expect reprinted("2016-12-31T23:59:60") == "2017-01-01T00:00"
+  expect reprinted(each("2016-12-30T23:59:60", "9999-12-31T23:59:60")) is none
+}
+
+test "text is read as the date and time in it" (date: Date, time_of_day: TimeOfDay) {
+  moment = LocalMoment.of(date, time_of_day)
+  expect LocalMoment.parse("{date}T{time_of_day}") == moment
+  expect LocalMoment.read("{date} {time_of_day}") == moment
+}
+
+test "the last microsecond of a day is still on its date" (date: Date) {
+  moment = try LocalMoment.start_of(date).plus(24h - 1us)
+  expect moment.date() == date and moment.time() == TimeOfDay.parse("23:59:59.999")
+}
+
 test "text that isn't a reading of the local clock is refused" {
   text = each(
     "",

@@ -244,3 +244,15 @@ test "an office that has shut for good never opens again" {
   expect calendar.add(at("2027-01-04 12:00"), 8h) == at("2027-01-05 12:00")
   expect calendar.add(at("2027-01-04 12:01"), 8h) fails :never_opens_again
 }
+
+test "a stretch prints its start and then its end" {
+  expect "{stretch("2027-01-08 22:00", "2027-01-09 06:00:30")}"
+    == "2027-01-08T22:00 to 2027-01-09T06:00:30"
+}
+
+test "each refusal says its own reason" {
+  expect "{Refusal.never_opens_again}" == "the calendar will never be open for that much more time"
+  expect "{Refusal.never_open_before}"
+    == "the calendar was never open for that much time before then"
+  expect "{Refusal.out_of_range}" == "that much working time reaches outside the years 0 to 9999"
+}
