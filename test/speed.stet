@@ -1,0 +1,86 @@
+// Checks that an answer comes as quickly centuries away as tomorrow, whatever the calendar holds.
+//
+// Each job is compared with a week's deadline on a plain calendar, timed on the same machine.
+// Binary searches make a job a few times slower than that, and a walk makes it hundreds of times
+// slower.
+
+import time { TimeOfDay }
+import worktime { Calendar, Hours, LocalMoment, Opening, Refusal, Weekday, monday_to_friday }
+
+const max_slowdown = 40
+const rounds = 9
+const calls_per_round = 1000
+
+data WrongAnswer { job: Text }
+data TooSlow { job: Text, slowdown: Int }
+
+// The fastest round counts, since other work on the machine can only add time.
+fn best_time(job: Str, is_right: fn(Duration) -> Bool fails Refusal) -> Duration {
+  var best = 1h
+  for _ in 0..rounds {
+    started = Clock.monotonic()
+    for i in 1..=calls_per_round {
+      if not is_right(i * 1ms) { fail WrongAnswer { job } }
+
+      // A round should take a millisecond or so, and one that walks could take hours.
+      if i % 50 == 0 and Clock.monotonic() - started > 1s { break }
+    }
+
+    best = min(best, Clock.monotonic() - started)
+  }
+
+  best
+}
+
+fn judge(job: Str, usual: Duration, is_right: fn(Duration) -> Bool fails Refusal) {
+  slowdown = best_time(job, is_right) / usual
+  Console.print("{slowdown} times the usual: {job}")
+  if slowdown > max_slowdown { fail TooSlow { job, slowdown } }
+}
+
+// Asks `add`, `subtract`, `working_time` and `is_open` about one deadline.
+fn answers_agree(calendar: Calendar, start: LocalMoment, amount: Duration) -> Bool {
+  due = calendar.add(start, amount)
+  began = calendar.subtract(due, amount)
+  calendar.is_open(began) and calendar.working_time(began, due) == amount
+}
+
+// Open for the first second of every two, which makes 302,400 stretches in a week.
+fn every_other_second() -> Calendar {
+  var openings = List<Opening>()
+  for second in 0..24 * 3600 by 2 {
+    opens = TimeOfDay.from_ms_since_midnight(second * 1000)
+    openings.push(Opening { days: Weekday.all, hours: Hours.of(opens, opens.plus(1s)) })
+  }
+
+  Calendar.weekly(openings)
+}
+
+fn at(text: Str) -> LocalMoment { LocalMoment.parse(text) else panic("a mistyped moment") }
+
+fn main() {
+  first = LocalMoment.earliest()
+  office = Calendar.weekly([Opening { days: monday_to_friday, hours: Hours.parse("09:00-17:00") }])
+  usual = best_time("the usual", extra => answers_agree(office, first, 40h + extra))
+
+  tuesdays = first.date().through(LocalMoment.latest().date()).filter(date => date.weekday() == 2)
+  calendars = [
+    ("office hours", office),
+    ("521,775 holidays", office.with_holidays(tuesdays)),
+    ("302,400 stretches a week", every_other_second()),
+  ]
+
+  // A walk could start from either end, of all time or of a week.
+  for (name, calendar) in calendars {
+    for start in [at("0000-01-03 00:00"), at("5000-01-02 12:00"), at("9999-12-26 20:00")] {
+      judge(
+        "{name}, an hour from {start}",
+        usual,
+        extra => answers_agree(calendar, start, 1h + extra),
+      )
+    }
+
+    far = calendar.working_time(first, at("9000-01-01 00:00"))
+    judge("{name}, 9,000 years away", usual, extra => answers_agree(calendar, first, far + extra))
+  }
+}
