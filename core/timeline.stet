@@ -183,8 +183,8 @@ pub fn Timeline.opens_in_last_week(self) -> Bool {
   @count_before(horizon - ticks.week) < @count_before(horizon)
 }
 
-// Lists the open time from `start` up to `end`. A span carries on across weeks and eras, and an era
-// that's always open or always closed takes one step, however long it is.
+// Lists the open time from `start` up to `end`. A span carries on across weeks and eras, and takes
+// a few steps however many it crosses. So does the gap between two spans.
 pub fn Timeline.open_spans(self, start: Tick, end: Tick) -> List<Span> {
   claim terminates
   claim are_apart(result) and every span in result { start <= span.start and span.end <= end }
@@ -214,9 +214,37 @@ fn Timeline.steady_until(self, tick: Tick) -> Tick {
 
   claim tick < result and every later in tick..result { @has(later) == @has(tick) }
 
-  era = @era_at(tick)
-  proof @follows_era(@era_index(tick))
-  min(era.end, @weeks[era.week].steady_until(tick))
+  index = @era_index(tick)
+  era = @eras[index]
+  week = @weeks[era.week]
+  proof @follows_era(index)
+  until = week.steady_until(tick)
+  if until < era.end { until } else { @skip_steady_eras(index, week.is_open(tick)) }
+}
+
+// Passes the eras after this one for as long as they're wholly open, or wholly closed, and returns
+// the end of the last. Their counts show how far that is, so it takes one search.
+fn Timeline.skip_steady_eras(self, index: Size, is_open: Bool) -> Tick {
+  proved require index < @eras.size
+
+  claim @eras[index].end <= result
+  claim every tick in @eras[index].end..result { @has(tick) == is_open }
+
+  // Most often there's none to pass, and the search isn't needed.
+  later = @eras[index + 1..]
+  if later.size < 2 or not later[0].is_steady_up_to(later[1], is_open) { return @eras[index].end }
+
+  passed = later.partition_point(era => later[0].is_steady_up_to(era, is_open)) - 1
+  proof @counts_within_era(index + 1, later[0].start)
+  proof @counts_within_era(index + 1 + passed, later[passed].start)
+  proof @splits_at(0, later[0].start, later[passed].start)
+  proof @none_or_all(later[0].start, later[passed].start, is_open)
+  later[passed].start
+}
+
+// Whether all the time from this era's start to a later one's is open, or all of it is closed.
+fn Era.is_steady_up_to(self, later: Era, is_open: Bool) -> Bool {
+  later.open_before - @open_before == if is_open { later.start - @start } else { 0 }
 }
 
 fn Timeline.era_at(self, tick: Tick) -> Era { @eras[@era_index(tick)] }
@@ -287,4 +315,13 @@ pub proof fn Timeline.splits_at(self, start: Int, cut: Int, end: Int) {
   claim if start <= cut <= end {
     @open_ticks(start, end) == @open_ticks(start, cut) + @open_ticks(cut, end)
   }
+}
+
+proof fn Timeline.none_or_all(self, start: Int, end: Int, is_open: Bool) {
+  require start <= end and @open_ticks(start, end) == if is_open { end - start } else { 0 }
+  decreases end - start
+
+  claim every tick in start..end { @has(tick) == is_open }
+
+  if start < end { @none_or_all(start, end - 1, is_open) }
 }

@@ -47,6 +47,11 @@ fn main() {
     office.deadline(first, all_weeks * 40h).stretches.size == all_weeks * 5
   })
 
+  four_days = office.with_holidays(dates.filter(date => date.weekday() == 2))
+  timed("every stretch between 521,775 holidays", () => {
+    four_days.open_stretches(first, last).size == all_weeks * 4
+  })
+
   timed(
     "every date as a holiday",
     () => office.with_holidays(dates).working_time(first, last) == 0s,

@@ -1,11 +1,13 @@
 // Checks that an answer comes as quickly centuries away as tomorrow, whatever the calendar holds.
 //
-// Each job is compared with a week's deadline on a plain calendar, timed on the same machine.
+// Each job is compared with a near deadline on a plain calendar, timed on the same machine.
 // Binary searches make a job a few times slower than that, and a walk makes it hundreds of times
 // slower.
 
 import time { TimeOfDay }
-import worktime { Calendar, Hours, LocalMoment, Opening, Refusal, Weekday, monday_to_friday }
+import worktime {
+  Calendar, Hours, LocalMoment, Opening, Refusal, SpecialDay, Weekday, monday_to_friday,
+}
 
 const max_slowdown = 40
 const rounds = 9
@@ -23,7 +25,7 @@ fn best_time(job: Str, is_right: fn(Duration) -> Bool fails Refusal) -> Duration
       if not is_right(i * 1ms) { fail WrongAnswer { job } }
 
       // A round should take a millisecond or so, and one that walks could take hours.
-      if i % 50 == 0 and Clock.monotonic() - started > 1s { break }
+      if i % 10 == 0 and Clock.monotonic() - started > 1s { break }
     }
 
     best = min(best, Clock.monotonic() - started)
@@ -83,4 +85,20 @@ fn main() {
     far = calendar.working_time(first, at("9000-01-01 00:00"))
     judge("{name}, 9,000 years away", usual, extra => answers_agree(calendar, first, far + extra))
   }
+
+  // These deadlines have one stretch each, so listing it is no excuse for passing each holiday.
+  usual_list =
+    best_time("the usual list", extra => office.deadline(first, extra).stretches.size == 1)
+  on_tuesdays = Calendar.weekly([Opening { days: [:tuesday], hours: Hours.all_day() }])
+  shut = on_tuesdays.with_holidays(tuesdays[..tuesdays.size - 1])
+  judge("a stretch after 521,774 holidays", usual_list, extra => {
+    shut.deadline(first, 8h + extra).stretches.size == 1
+  })
+
+  unbroken = Calendar.always_open()
+    .difference(on_tuesdays)
+    .with_special_days(tuesdays.map(date => SpecialDay { date, hours: [Hours.all_day()] }))
+  judge("a stretch through 500,000 special days", usual_list, extra => {
+    unbroken.deadline(first, 500_000 * 168h + extra).stretches.size == 1
+  })
 }
