@@ -237,6 +237,7 @@ pub fn Calendar.subtract(self, end: LocalMoment, amount: Duration) -> LocalMomen
 // Returns what `add` does, along with the open stretches that it consumed. Listing them takes time
 // and memory for each one, so use `add` if only the moment matters.
 pub fn Calendar.deadline(self, start: LocalMoment, amount: Duration) -> Deadline fails Refusal {
+  claim terminates
   claim succeeds == (@add(start, amount) returns _)
   claim if fails reason { reason == @true_reason(start, amount.micros()) }
   claim if succeeds {
