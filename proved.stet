@@ -149,11 +149,8 @@ pub proof fn weekly_hours_fall_on_their_weekday(
   tick = LocalMoment.of(date, at).tick
   since_opening = days_later * day + (at.ms_since_midnight() - opens.ms_since_midnight()) * 1000
   prove Int(weekday) == iso_number(weekday) - 1
-  prove tick == LocalMoment.start_of(date).tick + at.ms_since_midnight() * 1000
   prove (tick - Int(weekday) * day - opening.hours.opens).floor_mod(week)
     == since_opening.floor_mod(week)
-  prove opening.hours.include_weekly(weekday, tick) == (0 <= since_opening < opening.hours.length)
-  prove is_in_shift(opens, closes, days_later, at) == (0 <= since_opening < opening.hours.length)
 }
 
 pub proof fn a_holiday_closes_just_its_date(

@@ -303,7 +303,6 @@ fn Calendar.count_back(self, end: LocalMoment, micros: Micros) -> LocalMoment fa
   if count >= 0 and @timeline.nth_open(count) is some(tick) {
     proof @timeline.splits_at(0, end.tick, tick)
     proof @timeline.splits_at(0, first, tick)
-    proof @timeline.splits_at(tick, tick + 1, first)
     if LocalTick.of(tick) is some(start) { return LocalMoment.at_tick(start) }
   }
 

@@ -30,6 +30,8 @@ pub spec fn has_enough_before(timeline: Timeline, end: Int, count: Int) -> Bool 
   any start: EndlessMoment { open_ticks(timeline, start.tick, end) >= count }
 }
 
+// One open tick in the last week comes back every week, and so makes up any count. Without one,
+// there's nothing past the horizon.
 pub proof fn last_week_decides(timeline: Timeline, start: Int, count: Int) {
   require 0 <= start <= horizon and count > 0
 
@@ -37,18 +39,10 @@ pub proof fn last_week_decides(timeline: Timeline, start: Int, count: Int) {
     == (timeline.open_ticks(start, horizon) >= count
       or timeline.open_ticks(horizon - week, horizon) > 0)
 
-  agrees(timeline, start, horizon)
+  counts_agree(timeline, start, horizon)
   if range_list(horizon - week, horizon).first_where(tick => timeline.has(tick)) is some(tick) {
     recurs_after(timeline, tick, count)
-    grows(timeline, start, horizon, horizon + count * week, horizon + count * week)
-    is_enough(
-      timeline,
-      EndlessMoment { tick: start },
-      EndlessMoment { tick: horizon + count * week },
-      count,
-    )
   } else {
-    is_enough(timeline, EndlessMoment { tick: start }, EndlessMoment { tick: horizon }, count)
     prove every tick in horizon - week..horizon { not timeline.has(tick) } by {
       prove range_list(horizon - week, horizon)[tick - (horizon - week)] == tick
     }
@@ -61,19 +55,17 @@ pub proof fn last_week_decides(timeline: Timeline, start: Int, count: Int) {
   }
 }
 
+// The same, counting back.
 pub proof fn first_week_decides(timeline: Timeline, end: Int, count: Int) {
   require 0 <= end <= horizon and count > 0
 
   claim has_enough_before(timeline, end, count)
     == (timeline.open_ticks(0, end) >= count or timeline.open_ticks(0, week) > 0)
 
-  agrees(timeline, 0, end)
+  counts_agree(timeline, 0, end)
   if range_list(0, week).first_where(tick => timeline.has(tick)) is some(tick) {
     recurs_before(timeline, tick, count)
-    grows(timeline, -count * week, -count * week, 0, end)
-    is_enough(timeline, EndlessMoment { tick: -count * week }, EndlessMoment { tick: end }, count)
   } else {
-    is_enough(timeline, EndlessMoment { tick: 0 }, EndlessMoment { tick: end }, count)
     prove every start: EndlessMoment {
       open_ticks(timeline, start.tick, end) <= open_ticks(timeline, 0, end)
     } by {
@@ -82,13 +74,7 @@ pub proof fn first_week_decides(timeline: Timeline, end: Int, count: Int) {
   }
 }
 
-proof fn is_enough(timeline: Timeline, start: EndlessMoment, end: EndlessMoment, count: Int) {
-  claim if open_ticks(timeline, start.tick, end.tick) >= count {
-    has_enough_after(timeline, start.tick, count) and has_enough_before(timeline, end.tick, count)
-  }
-}
-
-proof fn agrees(timeline: Timeline, start: Int, end: Int) {
+proof fn counts_agree(timeline: Timeline, start: Int, end: Int) {
   require 0 <= start <= end <= horizon
 
   claim open_ticks(timeline, start, end) == timeline.open_ticks(start, end)
@@ -105,9 +91,6 @@ proof fn grows(timeline: Timeline, earlier: Int, start: Int, end: Int, later: In
   require earlier <= start <= end <= later
 
   claim open_ticks(timeline, start, end) <= open_ticks(timeline, earlier, later)
-
-  splits_at(timeline, earlier, start, later)
-  splits_at(timeline, start, end, later)
 }
 
 proof fn recurs_after(timeline: Timeline, tick: Int, weeks: Int) {
@@ -118,9 +101,7 @@ proof fn recurs_after(timeline: Timeline, tick: Int, weeks: Int) {
 
   if weeks > 0 {
     recurs_after(timeline, tick, weeks - 1)
-    prove stand_in(tick + weeks * week) == tick
     counts_tick(timeline, horizon + (weeks - 1) * week, tick + weeks * week, horizon + weeks * week)
-    splits_at(timeline, horizon, horizon + (weeks - 1) * week, horizon + weeks * week)
   }
 }
 
@@ -132,9 +113,7 @@ proof fn recurs_before(timeline: Timeline, tick: Int, weeks: Int) {
 
   if weeks > 0 {
     recurs_before(timeline, tick, weeks - 1)
-    prove stand_in(tick - weeks * week) == tick
     counts_tick(timeline, -weeks * week, tick - weeks * week, -(weeks - 1) * week)
-    splits_at(timeline, -weeks * week, -(weeks - 1) * week, 0)
   }
 }
 
@@ -151,19 +130,11 @@ proof fn stays_closed_after(timeline: Timeline, start: Int, end: Int) {
 
   claim open_ticks(timeline, start, end) <= open_ticks(timeline, start, horizon)
 
-  prove every tick in horizon..end { not is_open(timeline, tick) }
-
   splits_at(timeline, start, horizon, end)
-  splits_at(timeline, start, end, horizon)
 }
 
 proof fn stays_closed_before(timeline: Timeline, start: Int, end: Int) {
   require end >= 0 and every tick in 0..week { not timeline.has(tick) }
 
   claim open_ticks(timeline, start, end) <= open_ticks(timeline, 0, end)
-
-  prove every tick in start..0 { not is_open(timeline, tick) }
-
-  splits_at(timeline, start, 0, end)
-  splits_at(timeline, 0, start, end)
 }

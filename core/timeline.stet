@@ -179,7 +179,6 @@ pub fn Timeline.opens_in_first_week(self) -> Bool {
 pub fn Timeline.opens_in_last_week(self) -> Bool {
   claim result == (@open_ticks(horizon - ticks.week, horizon) > 0)
 
-  proof @splits_at(0, horizon - ticks.week, horizon)
   @count_before(horizon - ticks.week) < @count_before(horizon)
 }
 
@@ -199,6 +198,8 @@ pub fn Timeline.open_spans(self, start: Tick, end: Tick) -> List<Span> {
 
     // The spans so far are exactly the open time that has been passed.
     invariant every tick in start..reached { covers(open, tick) == @has(tick) }
+
+    // No tick has been counted twice.
     invariant total_length(open) == @open_ticks(start, reached)
 
     next = min(end, @steady_until(reached))
@@ -237,7 +238,6 @@ fn Timeline.skip_steady_eras(self, index: Size, is_open: Bool) -> Tick {
   passed = later.partition_point(era => later[0].is_steady_up_to(era, is_open)) - 1
   proof @counts_within_era(index + 1, later[0].start)
   proof @counts_within_era(index + 1 + passed, later[passed].start)
-  proof @splits_at(0, later[0].start, later[passed].start)
   proof @none_or_all(later[0].start, later[passed].start, is_open)
   later[passed].start
 }

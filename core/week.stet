@@ -119,7 +119,6 @@ pub fn Week.nth_open(self, count: Tick, limit: ProofOnly<Tick>) -> Tick {
 
   prove whole_weeks * week + place < horizon
   tick = whole_weeks * week + place
-  prove tick / week == whole_weeks and tick % week == place
   proof @count_never_falls(limit, tick)
   tick
 }
