@@ -55,21 +55,30 @@ Hours come from `Hours.parse("09:00-17:00")` or `Hours.of(opens, closes)`. They 
 
 An amount of `0s` gives back the same moment, and a negative one counts the other way. If there's no such moment, the call fails with a `Refusal`: `:never_opens_again` if the calendar closes for good too soon, `:never_open_before` for the same when counting back, or `:out_of_range` if the calendar has the time but the answer is outside the years 0 to 9999.
 
-The first four calls skip whole weeks at once, and find holidays by binary search. The last two take time and memory for each stretch. Making a calendar copies the one that it starts from, so pass many holidays in one call.
+The first four calls skip whole weeks at once, and find holidays by binary search. The last two take time and memory for each stretch, however long the gaps between them. Making a calendar copies the one that it starts from, so pass many holidays in one call.
 
 ## The clock
 A `LocalMoment` is what one local clock shows, to the microsecond. It has no time zone, and every day has 24 hours, so a shift across a change to summer time counts as the clock shows it. To get one from an instant, convert it with the `zone` package, as in `wall = my_zone.to_local(Clock.now())` and then `LocalMoment.of(wall.date, wall.time)`. Its `date()` and `time()` go the other way.
 
 ## What's proved
-These hold for every calendar and every moment. The claims are in worktime.stet and proved.stet.
+These hold for every calendar, moment and amount. The claims are in worktime.stet, local_moment.stet and proved.stet.
 - Working time is the count of open microseconds, and is exactly the sum of its parts, wherever the period is cut.
-- For a positive amount, `add` gives the earliest moment with enough working time, and `subtract` the latest.
-- Both always finish. They refuse exactly when the years 0 to 9999 hold too little working time in that direction, so a calendar that never opens again refuses any positive amount.
-- Each calendar in the first table is open exactly when the table says, given where its dates and weekdays fall on the clock.
-- Stretches are in order, never touch, and cover exactly the open time in their period. A deadline's add up to its amount.
-- No call into the package panics. Building a `Stretch` that doesn't end after it starts does, in the caller.
+- For a positive amount, `add` gives the earliest moment with enough working time, and `subtract` the latest. For a negative amount, each does what the other does for the positive one. For `0s`, both give back the same moment.
+- They refuse exactly when the years 0 to 9999 hold too little working time in that direction, so a calendar that never opens again refuses any positive amount.
+- A refusal's reason is true. It's `:never_opens_again` or `:never_open_before` exactly when no moment would do, even on a clock with no first or last year, and otherwise it's `:out_of_range`. On that clock, weekly hours go on forever, and holidays, special days and stretches never come back.
+- `deadline` gives the moment or the refusal that `add` does. All three always finish.
+- Each calendar in the first table is open exactly when the table says. Hours from `Hours.of` fall at their times on their weekday or special date, and a holiday closes just its date. That takes std's word for which date and weekday a day has.
+- Stretches are in order, never touch, and cover exactly the open time in their period. A deadline's add up to the size of its amount.
+- A moment from `LocalMoment.of` gives back its date and time. `plus` and `since` are exact, and `plus` gives none only past `earliest()` or `latest()`.
+- No call into the package panics. Building a `Stretch` that doesn't end after it starts does, in the caller, where that's checked at run time.
+
+The proofs assume std's own claims, and that memory doesn't run out.
 
 ## What's only tested
-- Placing dates and weekdays on the clock, and reading and printing moments and hours.
-- Which of the three reasons a refusal gives. tests/model.tests compares those, and the rest of the arithmetic, with a model that walks the clock an hour at a time.
-- Speed. test/scale.stet runs the largest cases. On one machine, `add` took under 0.2 µs whether the deadline was a week or 500,000 weeks away, and making all 3.65 million dates special days took 2 s and under 1 GB.
+- Reading moments and hours, and printing moments, stretches and refusals. The proofs start from what `parse` returned.
+- That `earliest()` and `latest()` are the very ends of the years 0 to 9999, what `monday_to_friday` and `Hours.all_day()` hold, and the `date()` and `time()` of a moment between two milliseconds.
+- What the example above and the demo print. test/examples.sh runs both.
+- Speed. test/speed.stet asks for near and far deadlines, on calendars with up to 521,775 holidays or 302,400 stretches a week. It fails if one takes over 40 times as long as a near deadline on plain office hours. On one machine, the slowest took about 5 times as long, and a plain `add` took under 0.2 µs.
+- The largest calendars. test/scale.stet checks their answers, and prints how long they take to make without judging that. Making all 3.65 million dates special days took up to 2 s and under 1 GB.
+
+As a check on the claims themselves, tests/model.tests compares drawn calendars with a slow model, in whole hours and to the microsecond, at both ends of the years 0 to 9999 and in between.
