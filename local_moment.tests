@@ -20,6 +20,11 @@ test "a leap second is read as the next midnight" {
   expect reprinted(each("2016-12-30T23:59:60", "9999-12-31T23:59:60")) is none
 }
 
+test "all of a leap second is read as that midnight, and not as later" {
+  expect reprinted("2016-12-31T23:59:60.5") == "2017-01-01T00:00"
+  expect reprinted("1969-06-30 23:59:60.999999") == "1969-07-01T00:00"
+}
+
 test "text is read as the date and time in it" (date: Date, time_of_day: TimeOfDay) {
   moment = LocalMoment.of(date, time_of_day)
   expect LocalMoment.parse("{date}T{time_of_day}") == moment
