@@ -25,6 +25,27 @@ test "all of a leap second is read as that midnight, and not as later" {
   expect reprinted("1969-06-30 23:59:60.999999") == "1969-07-01T00:00"
 }
 
+data Reading { time_of_day: TimeOfDay, micros: Int where 0 <= it < 1_000_000 }
+
+// Texts of this one shape sort in the order in which a clock shows them.
+test "a later reading is never read as an earlier moment" (date: Date, readings: List<Reading>) {
+  var texts = List<Text>()
+  for last in [date, try Date.of(date.year, 6, 30), try Date.of(date.year, 12, 31)] {
+    next = last.plus_days(1) else continue
+    for reading in readings {
+      drawn = "{reading.time_of_day}".first_bytes(8)
+      for clock in [drawn, "00:00:00", "23:59:59", "23:59:60"] {
+        texts.push("{last}T{clock}.{reading.micros.zero_pad(6)}")
+        texts.push("{next}T{clock}.{reading.micros.zero_pad(6)}")
+      }
+    }
+  }
+
+  moments = texts.sorted().filter_map(text => LocalMoment.parse(text))
+  expect moments.size >= texts.count(text => not text.contains(":60"))
+  expect moments.is_sorted()
+}
+
 test "text is read as the date and time in it" (date: Date, time_of_day: TimeOfDay) {
   moment = LocalMoment.of(date, time_of_day)
   expect LocalMoment.parse("{date}T{time_of_day}") == moment
