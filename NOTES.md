@@ -21,5 +21,5 @@ SPEC.md is silent on these. Each has the answer that the package gives today.
 ## Other rules
 - A date that's listed twice in one call of `with_special_days` gets the hours of both entries.
 - A stretch has to end after it starts. Building one that doesn't is the caller's mistake, and panics.
-- `LocalMoment.parse` takes a T or a space before the time, and drops digits finer than a microsecond. It refuses a zone or an offset. It reads a leap second, 23:59:60 on June 30 or December 31, as the next midnight.
+- `LocalMoment.parse` takes a T or a space before the time, and drops digits finer than a microsecond. It refuses a zone or an offset. It reads all of a leap second, 23:59:60 on June 30 or December 31, as the next midnight, so a later reading never gives an earlier moment. It refuses a second 60 at any other time, even where a zone has its leap second then.
 - `Hours.parse` takes `24:00` or `24:00:00` as a closing time, and never as an opening one.

@@ -46,7 +46,11 @@ pub fn LocalMoment.start_of(date: Date) -> LocalMoment {
 pub fn LocalMoment.parse(text: Str) -> LocalMoment? {
   seconds = if text.size == "2027-01-08T16:30".size { ":00" } else { "" }
   as_utc = try time.parse("{text}{seconds}Z")
-  LocalMoment { tick: try LocalTick.of(epoch_tick + as_utc.micros()) }
+  tick = epoch_tick + as_utc.micros()
+
+  // std reads 23:59:60.5 as 00:00:00.5, which would put it after readings that came later.
+  is_leap_second = text.contains(":60")
+  LocalMoment { tick: try LocalTick.of(if is_leap_second { tick - tick % day } else { tick }) }
 }
 
 pub fn LocalMoment.date(self) -> Date { time.date(@as_utc()) }
