@@ -101,4 +101,15 @@ fn main() {
   judge("a stretch through 500,000 special days", usual_list, extra => {
     unbroken.deadline(first, 500_000 * 168h + extra).stretches.size == 1
   })
+
+  // Nor is it an excuse for passing each week, where no holiday cuts the weeks up.
+  opens_late = office.intersection(Calendar.open_from(at("9000-01-01 00:00")))
+  judge("a stretch after 9,000 closed years", usual_list, extra => {
+    opens_late.deadline(first, 1h + extra).stretches.size == 1
+  })
+
+  never_shut = office.union(Calendar.always_open().difference(office))
+  judge("a stretch through 500,000 open weeks", usual_list, extra => {
+    never_shut.deadline(first, 500_000 * 168h + extra).stretches.size == 1
+  })
 }
