@@ -36,12 +36,14 @@ Each call returns a new calendar, and any calendars can be combined.
 | `Calendar.open_during(stretches)` | Only in those stretches. Subtract it to pause a ticket. |
 | `Calendar.open_from(moment)` | From then on. Use it to change or end weekly hours for good. |
 | `a.with_holidays(dates)` | As `a`, but closed on those dates, from midnight to midnight. |
-| `a.with_special_days(days)` | As `a`, but those dates have their own hours in place of `a`'s. |
+| `a.with_special_days(days)` | As `a`, but those dates have their own hours in place of all that `a` has from midnight to midnight. Hours that run past midnight are added to the next date, even if `a` has a holiday there. |
 | `a.union(b)` | When either is. |
 | `a.intersection(b)` | When both are. |
 | `a.difference(b)` | When `a` is and `b` isn't. |
 
 Hours come from `Hours.parse("09:00-17:00")` or `Hours.of(opens, closes)`. They include their opening and not their closing. `22:00-06:00` runs into the next day, and `00:00-24:00` is a whole day. Equal times are refused, since they could mean all day or closed.
+
+Holidays and special days go by dates, and not by shifts. If the usual hours are `22:00-06:00`, a special Tuesday of `22:00-02:00` ends Monday's shift at midnight, and Tuesday's still runs until 06:00. To cancel or shorten one night shift, subtract a stretch with `difference` and `open_during`.
 
 ## Asking it
 | Call | What it returns |

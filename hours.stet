@@ -19,7 +19,7 @@ pub Hours is Equal
 // it starts.
 pub data Opening { days: List<Weekday>, hours: Hours }
 
-// A date with hours of its own. With none, it's a holiday.
+// A date with hours of its own. With none, it's closed, unless a special night runs into it.
 pub data SpecialDay { date: Date, hours: List<Hours> }
 
 pub type InvalidHours = unreadable(Text) | same_times(TimeOfDay)

@@ -226,6 +226,36 @@ test "all of time can be one stretch" {
   expect calendar.open_stretches(all_time.start, all_time.end) == [all_time]
 }
 
+fn midweek(calendar: Calendar) -> List<Stretch> {
+  calendar.open_stretches(at("2027-01-04 18:00"), at("2027-01-06 18:00"))
+}
+
+test "a special day replaces its date's hours, and not the night shift that starts on it" {
+  nights = open_on(Weekday.all, "22:00-06:00")
+  expect midweek(nights.with_special_days([special("2027-01-05", ["22:00-02:00"])])) == [
+    stretch("2027-01-04 22:00", "2027-01-05 00:00"),
+    stretch("2027-01-05 22:00", "2027-01-06 06:00"),
+  ]
+}
+
+test "one night shift is cut short by subtracting a stretch" {
+  early_finish = Calendar.open_during([stretch("2027-01-06 02:00", "2027-01-06 06:00")])
+  expect midweek(open_on(Weekday.all, "22:00-06:00").difference(early_finish)) == [
+    stretch("2027-01-04 22:00", "2027-01-05 06:00"),
+    stretch("2027-01-05 22:00", "2027-01-06 02:00"),
+  ]
+}
+
+test "a special night runs into a closed day, unless a later call closes that" {
+  night = special("2027-01-05", ["22:00-02:00"])
+  closed = special("2027-01-06", [])
+  whole = [stretch("2027-01-05 22:00", "2027-01-06 02:00")]
+  expect midweek(office().with_special_days([night, closed])) == whole
+  expect midweek(office().with_holidays([closed.date]).with_special_days([night])) == whole
+  expect midweek(office().with_special_days([night]).with_holidays([closed.date]))
+    == [stretch("2027-01-05 22:00", "2027-01-06 00:00")]
+}
+
 test "a pause moves a deadline by the working time in it" {
   pause = Calendar.open_during([stretch("2027-01-04 16:00", "2027-01-05 11:00")])
   expect office().difference(pause).add(at("2027-01-04 10:00"), 8h) == at("2027-01-05 13:00")
