@@ -33,7 +33,7 @@ Each call returns a new calendar, and any calendars can be combined.
 |-|-|
 | `Calendar.weekly(openings)` | In the same hours every week. |
 | `Calendar.always_open()`, `never_open()` | Always, or never. |
-| `Calendar.open_during(stretches)` | Only in those stretches. Subtract it to pause a ticket. |
+| `Calendar.open_during(stretches)` | Only in those stretches. Subtract it to pause a ticket. Leave out a pause that doesn't end after it starts, since making that `Stretch` panics. |
 | `Calendar.open_from(moment)` | From then on. Use it to change or end weekly hours for good. |
 | `a.with_holidays(dates)` | As `a`, but closed on those dates, from midnight to midnight. |
 | `a.with_special_days(days)` | As `a`, but those dates have their own hours in place of all that `a` has from midnight to midnight. Hours that run past midnight are added to the next date, even if `a` has a holiday there. |
@@ -57,16 +57,16 @@ Holidays and special days go by dates, and not by shifts. If the usual hours are
 
 An amount of `0s` gives back the same moment, and a negative one counts the other way. If there's no such moment, the call fails with a `Refusal`: `:never_opens_again` if the calendar closes for good too soon, `:never_open_before` for the same when counting back, or `:out_of_range` if the calendar has the time but the answer is outside the years 0 to 9999.
 
-The first four calls skip whole weeks at once, and find holidays by binary search. The last two take time and memory for each stretch, however long the gaps between them. Making a calendar copies the one that it starts from, so pass many holidays in one call.
+The first four calls skip whole weeks at once, and find holidays by binary search. The last two take time and memory for each stretch, however long the gaps between them. Making a calendar copies the one that it starts from, so pass many holidays in one call. It also keeps a whole week of hours for each different mix of who's away, so uniting hundreds of calendars that have their own holidays is slow if their hours don't overlap.
 
 ## The clock
-A `LocalMoment` is what one local clock shows, to the microsecond. It has no time zone, and every day has 24 hours, so a shift across a change to summer time counts as the clock shows it. To get one from an instant, convert it with the `zone` package, as in `wall = my_zone.to_local(Clock.now())` and then `LocalMoment.of(wall.date, wall.time)`. Its `date()` and `time()` go the other way.
+A `LocalMoment` is what one local clock shows, to the microsecond. It has no time zone, and every day has 24 hours, so a shift across a change to summer time counts as the clock shows it. To get one from an instant, convert it with the `zone` package, as in `wall = my_zone.to_local(Clock.now())` and then `LocalMoment.of(wall.date, wall.time)`. Its `date()` and `time()` go the other way. Where the clocks change, a deadline can fall in the hour that's skipped or repeated, and a later instant can have an earlier reading.
 
 ## What's proved
 These hold for every calendar, moment and amount. The claims are in worktime.stet, local_moment.stet and proved.stet.
 - Working time is the count of open microseconds, and is exactly the sum of its parts, wherever the period is cut.
 - For a positive amount, `add` gives the earliest moment with enough working time, and `subtract` the latest. For a negative amount, each does what the other does for the positive one. For `0s`, both give back the same moment.
-- They refuse exactly when the years 0 to 9999 hold too little working time in that direction, so a calendar that never opens again refuses any positive amount.
+- They refuse exactly when there's too little working time between the moment given and `latest()`, or `earliest()` when counting back. So a calendar that never opens again refuses to add any positive amount. Work that would end at the midnight after 9999-12-31 is refused too.
 - A refusal's reason is true. It's `:never_opens_again` or `:never_open_before` exactly when no moment would do, even on a clock with no first or last year, and otherwise it's `:out_of_range`. On that clock, weekly hours go on forever, and holidays, special days and stretches never come back.
 - `deadline` gives the moment or the refusal that `add` does. All three always finish.
 - Each calendar in the first table is open exactly when the table says. Hours from `Hours.of` fall at their times on their weekday or special date, and a holiday closes just its date. That takes std's word for which date and weekday a day has.
@@ -80,7 +80,7 @@ The proofs assume std's own claims, and that memory doesn't run out.
 - Reading moments and hours, and printing moments, stretches and refusals. The proofs start from what `parse` returned.
 - That `earliest()` and `latest()` are the very ends of the years 0 to 9999, what `monday_to_friday` and `Hours.all_day()` hold, and the `date()` and `time()` of a moment between two milliseconds.
 - What the example above and the demo print. test/examples.sh runs both.
-- Speed. test/speed.stet asks for near and far deadlines, on calendars with up to 521,775 holidays or 302,400 stretches a week. It fails if one takes over 40 times as long as a near deadline on plain office hours. On one machine, the slowest took about 5 times as long, and a plain `add` took under 0.2 µs.
+- Speed. test/speed.stet asks for near and far deadlines, on calendars with up to 521,775 holidays or 302,400 stretches a week. It also lists single stretches that come after, or last for, thousands of years. It fails if one takes over 40 times as long as a near deadline on plain office hours. On one machine, the slowest took about 5 times as long, and a plain `add` took under 0.2 µs.
 - The largest calendars. test/scale.stet checks their answers, and prints how long they take to make without judging that. Making all 3.65 million dates special days took up to 2 s and under 1 GB.
 
 As a check on the claims themselves, tests/model.tests compares drawn calendars with a slow model, in whole hours and to the microsecond, at both ends of the years 0 to 9999 and in between.
