@@ -1,16 +1,7 @@
 # Notes
 
 ## Open questions
-SPEC.md is silent on these. Each has the answer that the package gives today.
-
-- **Does a holiday or a special day replace the night shift that starts on it?** Only up to midnight. Each is its date, from midnight to midnight, whichever shift those hours belong to. So with `22:00-06:00` every night, a special Tuesday of `22:00-02:00` ends Monday's shift at midnight, and leaves Tuesday's running until 06:00. The alternative is to go by the day on which a shift starts, which needs a rule for whose shift an hour is once calendars are combined.
-- **Is no working time at all refused by a calendar that never opens again?** No. It has passed at once, so the deadline is the start, open or not. The alternative is to refuse, as SPEC.md's last rule does if it's read alone.
-- **What if the clocks change?** "One local clock" is read as a clock on which every day has 24 hours. A shift that spans a change to or from summer time counts as the clock shows it, which is an hour more or less than really passed. A deadline can fall in the hour that's skipped, and an answer just after the clocks go back can have negative working time. The alternative is a calendar with a zone.
-- **What if a date is both a holiday and a special day?** The later call wins, as it does when a special night runs into a holiday. Such a night also runs into a special day with no hours in the same call. The alternative is that a holiday always wins.
-- **Which reason is given if a calendar is still open as the year 9999 ends, and closes for good that night?** `:out_of_range` if its last hours would be enough, and `:never_opens_again` if they wouldn't.
-- **Is a pause of no length a mistake?** Yes. A stretch has to end after it starts, and building one that doesn't panics in the caller, as for a ticket that's paused and resumed at the same reading. The alternative is to accept it and close nothing.
-- **Should callers be able to save hours and deadlines?** A `LocalMoment` can be written as JSON, but `Hours`, a `Stretch` and a `Deadline` can't. A caller keeps hours as the text that it parsed, and a stretch as two moments.
-- **How quickly must a calendar be made?** There's no limit. A union of 400 people's eight-hour shifts, each with 125 days of leave, takes about 20 ms. With one-minute slots that seldom overlap, it takes about a minute.
+None.
 
 ## Rules that must always hold
 1. Working time between two moments is the time that the calendar is open between them, so it's exactly the sum of its parts, wherever the period is cut.
@@ -20,8 +11,35 @@ SPEC.md is silent on these. Each has the answer that the package gives today.
 5. A calendar is open in the hours that I described and no others. A holiday is closed all day, unless a later call opens it. A special day has its own hours in place of all that its date had, and its night is added to the next date.
 6. The stretches of a deadline are all the open time that it consumed, in order, with nothing closed and nothing twice.
 7. A deadline centuries away comes as quickly as tomorrow's, however many holidays are on the way. Listing its stretches takes time for each one, and none for the weeks or holidays between them.
+8. A calendar closed by rules loses exactly the listed dates and the closed part of its half days, and nothing else changes.
+9. Whether a date is a holiday never depends on the rules' order, a repeated rule, or the period that I list.
+10. A next-free substitute is a day off of its own: never a weekend day, or another holiday or substitute of its list.
 
 ## Other rules
+The owner has settled these eight, on which SPEC.md is silent.
+- A holiday or a special day is its date, from midnight to midnight, whichever shift those hours belong to. So with `22:00-06:00` every night, a special Tuesday of `22:00-02:00` ends Monday's shift at midnight, and leaves Tuesday's running until 06:00.
+- No working time at all has passed at once, so its deadline is the start, even on a calendar that never opens again.
+- Every day has 24 hours, and a calendar has no zone. A shift that spans a change to or from summer time counts as the clock shows it. A deadline can fall in the hour that's skipped, and an answer just after the clocks go back can have negative working time.
+- If a date is both a holiday and a special day, the later call wins, as it does when a special night runs into a holiday. Such a night also runs into a special day with no hours in the same call.
+- If a calendar is still open as the year 9999 ends, and closes for good that night, the reason is `:out_of_range` if its last hours would be enough, and `:never_opens_again` if they wouldn't.
+- A pause of no length is a mistake. A stretch has to end after it starts, and building one that doesn't panics in the caller.
+- A `LocalMoment` can be written as JSON, but `Hours`, a `Stretch` and a `Deadline` can't. A caller keeps hours as the text that it parsed, and a stretch as two moments.
+- There's no limit on how long a calendar takes to make, apart from the one below for holiday rules.
+
+Holiday rules:
+- A rule names a month and a day, the first to fifth or the last given weekday of a month, or Easter Sunday by the Gregorian reckoning. It may move that day by up to 366 days either way. A year without such a day gives no holiday.
+- A rule holds in the years 0 to 9999, or from its first year to its last, both included, less any that it skips. These go by the year of the day named, before any move or substitute.
+- A holiday or a substitute that lands outside the years 0 to 9999 is dropped, and no other day takes its place.
+- A list's weekend is Saturday and Sunday, unless it names other days, or none. A holiday on a weekend day stays closed, and its rule may ask for a substitute too. A date gets at most one of each kind, and they go by the list alone.
+- The nearest substitute is the closest day that isn't a weekend day, the later on a tie, even if that's already a holiday.
+- The next free substitute is the first later day that isn't a weekend day, a holiday of the list or another substitute. These are placed in date order, after the nearest ones.
+- A half day closes from its time until midnight. It opens nothing, has no substitute, and counts as free for other rules' substitutes. One from 00:00 closes the whole date, and is still only a half day.
+- A listing has the holidays and substitutes between two dates, both included, in order and each once. It leaves out dates that are only half days, and is empty if the second date is earlier.
+- These can't be written or are refused with a reason, and never panic: a day that no year has, a month, count, move or year out of range, a first year after the last, a half day with a substitute, and a seven-day weekend.
+- A rule that gives no date, such as 29 February in 2027 alone, is accepted. So is a skipped year outside the rule's own years, if it's from 0 to 9999.
+- Making a calendar from twenty rules takes under a second, and its deadlines are as quick as any.
+
+The rest:
 - A date that's listed twice in one call of `with_special_days` gets the hours of both entries.
 - `LocalMoment.parse` takes a T or a space before the time, and drops digits finer than a microsecond. It refuses a zone or an offset. It reads all of a leap second, 23:59:60 on June 30 or December 31, as the next midnight, so a later reading never gives an earlier moment. It refuses a second 60 at any other time, even where a zone has its leap second then.
 - `Hours.parse` takes `24:00` or `24:00:00` as a closing time, and never as an opening one. It drops digits finer than a millisecond.
