@@ -14,6 +14,7 @@ import ./core/spans { Span }
 import ./core/ticks { horizon }
 import ./core/timeline { Timeline }
 import ./core/week as weeks { Week }
+import ./holiday_rule
 import ./hours
 import ./local_moment { LocalTick }
 
@@ -23,6 +24,9 @@ pub type Hours = hours.Hours
 pub type Opening = hours.Opening
 pub type SpecialDay = hours.SpecialDay
 pub type InvalidHours = hours.InvalidHours
+pub type YearlyDay = holiday_rule.YearlyDay
+pub type HolidayRule = holiday_rule.HolidayRule
+pub type InvalidHolidays = holiday_rule.InvalidHolidays
 
 pub const monday_to_friday: List<Weekday> = [:monday, :tuesday, :wednesday, :thursday, :friday]
 

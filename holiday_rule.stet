@@ -1,0 +1,139 @@
+// A holiday that comes back every year, and the days on which it falls.
+
+import time { Date, DayNumber, Month, Year }
+import ./hours { Weekday }
+
+// The day that a rule names in each year. Months go from 1 to 12.
+pub type YearlyDay =
+  | date(month: Int, day: Int)
+  | nth(count: Int, weekday: Weekday, month: Int)  // The first to the fifth.
+  | last(weekday: Weekday, month: Int)
+  | easter  // Easter Sunday, by the Gregorian reckoning.
+
+type Move = Int where -366 <= it <= 366
+
+pub type HolidayRule {
+  day: YearlyDay,
+  moved_by: Move,
+  first_year: Year,
+  last_year: Year,
+  skipped_years: Set<Int>,
+}
+
+pub type InvalidHolidays =
+  | no_such_day(month: Int, day: Int)
+  | month_out_of_range(Int)
+  | count_out_of_range(Int)
+  | move_out_of_range(Int)
+  | year_out_of_range(Int)
+  | first_year_after_last(first: Int, last: Int)
+
+pub InvalidHolidays is Shown {
+  fn text(self) -> Text {
+    match self {
+      :no_such_day(month, day) => "no year has a day {day} in month {month}"
+      :month_out_of_range(month) => "a month must be from 1 to 12, and not {month}"
+      :count_out_of_range(count) => "a weekday's count must be from 1 to 5, and not {count}"
+      :move_out_of_range(days) => "a move must be from -366 to 366 days, and not {days}"
+      :year_out_of_range(year) => "a year must be from 0 to 9999, and not {year}"
+      :first_year_after_last(first, last) => "the first year, {first}, is after the last, {last}"
+    }
+  }
+}
+
+// The years go by the day that's named, before it's moved, and include the first and the last.
+// The numbers are plain Ints so that a wrong one is refused, where a ranged type would panic.
+pub fn HolidayRule.new(
+  day: YearlyDay,
+  moved_by: Int = 0,
+  first_year: Int = 0,
+  last_year: Int = 9999,
+  skipped_years: [Int] = [],
+) -> HolidayRule fails InvalidHolidays {
+  if day.mistake() is some(mistake) { fail mistake }
+  days = Move.of(moved_by) else fail :move_out_of_range(moved_by)
+  first = Year.of(first_year) else fail :year_out_of_range(first_year)
+  last = Year.of(last_year) else fail :year_out_of_range(last_year)
+  if first > last { fail :first_year_after_last(first, last) }
+  for year in skipped_years {
+    if Year.of(year) is none { fail :year_out_of_range(year) }
+  }
+
+  HolidayRule {
+    day,
+    moved_by: days,
+    first_year: first,
+    last_year: last,
+    skipped_years: Set.of(skipped_years),
+  }
+}
+
+// Lists every day on which the rule falls in the years 0 to 9999.
+internal fn HolidayRule.days(self) -> List<DayNumber> {
+  var days = List<DayNumber>()
+  for year in @first_year..@last_year + 1 {
+    if @day_for(year) is some(day) { days.push(day) }
+  }
+
+  days
+}
+
+fn HolidayRule.day_for(self, year: Year) -> DayNumber? {
+  if @skipped_years.has(year) { return none }
+  named = try @day.in_year(year)
+  DayNumber.of(named.day_number() + @moved_by)
+}
+
+fn YearlyDay.mistake(self) -> InvalidHolidays? {
+  leap_year = 2000
+  match self {
+    :date(month, _) | :nth(_, _, month) | :last(_, month) if Month.of(month) is none =>
+      :month_out_of_range(month)
+    :date(month, day) if Date.of(leap_year, month, day) is none => :no_such_day(month, day)
+    :nth(count, _, _) if not (1 <= count <= 5) => :count_out_of_range(count)
+    else => none
+  }
+}
+
+fn YearlyDay.in_year(self, year: Year) -> Date? {
+  proved require @mistake() is none
+
+  match self {
+    :date(month, day) => Date.of(year, month, day)
+    :nth(count, weekday, month) => first_in_month_from(year, month, 7 * count - 6, weekday)
+    :last(weekday, month) =>
+      first_in_month_from(year, month, time.days_in_month(year, month) - 6, weekday)
+    :easter => easter_sunday(year)
+  }
+}
+
+// The first such weekday on or after that day of the month, unless the month ends before it.
+fn first_in_month_from(year: Year, month: Month, day: Int, weekday: Weekday) -> Date? {
+  start = try Date.of(year, month, day)
+  Date.of(year, month, day + days_until(start, weekday))
+}
+
+fn days_until(date: Date, weekday: Weekday) -> Int {
+  (Int(weekday) + 1 - date.weekday()).floor_mod(7)
+}
+
+// Easter is the first Sunday after the church's full moon on or after March 21.
+fn easter_sunday(year: Year) -> Date? {
+  // The moon's dates repeat every 19 years. They shift when a century's leap day is left out, and
+  // the other way eight times in 2,500 years.
+  cycle = year % 19
+  century = year / 100
+  shift = century - century / 4 - (8 * century + 13) / 25
+  var moon = (19 * cycle + 15 + shift) % 30
+
+  // The full moon is never after April 18, and never on it twice in one cycle.
+  if moon == 29 or (moon == 28 and cycle > 10) { moon -= 1 }
+
+  after_moon = try day_of_march(year, 22 + moon)
+  day_of_march(year, 22 + moon + days_until(after_moon, :sunday))
+}
+
+// Counts on into April, so that March 32 is April 1.
+fn day_of_march(year: Year, day: Int) -> Date? {
+  if day <= 31 { Date.of(year, 3, day) } else { Date.of(year, 4, day - 31) }
+}
