@@ -14,6 +14,7 @@ import ./core/spans { Span }
 import ./core/ticks { horizon }
 import ./core/timeline { Timeline }
 import ./core/week as weeks { Week }
+import ./holiday_list
 import ./holiday_rule
 import ./hours
 import ./local_moment { LocalTick }
@@ -26,6 +27,7 @@ pub type SpecialDay = hours.SpecialDay
 pub type InvalidHours = hours.InvalidHours
 pub type YearlyDay = holiday_rule.YearlyDay
 pub type HolidayRule = holiday_rule.HolidayRule
+pub type HolidayList = holiday_list.HolidayList
 pub type InvalidHolidays = holiday_rule.InvalidHolidays
 
 pub const monday_to_friday: List<Weekday> = [:monday, :tuesday, :wednesday, :thursday, :friday]
@@ -139,6 +141,12 @@ pub fn Calendar.with_holidays(self, dates: [Date]) -> Calendar {
   }
 
   @difference(Calendar { timeline: Timeline.during(hours.holiday_spans(dates)) })
+}
+
+// Closes the list's holidays in every year. The result holds each of them, so it takes as long to
+// combine as if they had all been given to `with_holidays`.
+pub fn Calendar.with_holiday_rules(self, holidays: HolidayList) -> Calendar {
+  @with_holidays(holidays.dates(LocalMoment.earliest().date(), LocalMoment.latest().date()))
 }
 
 // Gives each of these dates its own hours, in place of all that it had from midnight to midnight.
