@@ -10,10 +10,17 @@ pub type YearlyDay =
   | last(weekday: Weekday, month: Int)
   | easter  // Easter Sunday, by the Gregorian reckoning.
 
+// How a holiday is kept. One on a weekend day stays closed, whether or not it gets a substitute.
+pub type Observance =
+  | no_substitute
+  | nearest_substitute    // The closest day that isn't a weekend day, or the later of two.
+  | next_free_substitute  // The first later day that the list doesn't already have off.
+
 type Move = Int where -366 <= it <= 366
 
 pub type HolidayRule {
   day: YearlyDay,
+  internal readonly observance: Observance,
   moved_by: Move,
   first_year: Year,
   last_year: Year,
@@ -27,6 +34,7 @@ pub type InvalidHolidays =
   | move_out_of_range(Int)
   | year_out_of_range(Int)
   | first_year_after_last(first: Int, last: Int)
+  | seven_day_weekend
 
 pub InvalidHolidays is Shown {
   fn text(self) -> Text {
@@ -37,6 +45,7 @@ pub InvalidHolidays is Shown {
       :move_out_of_range(days) => "a move must be from -366 to 366 days, and not {days}"
       :year_out_of_range(year) => "a year must be from 0 to 9999, and not {year}"
       :first_year_after_last(first, last) => "the first year, {first}, is after the last, {last}"
+      :seven_day_weekend => "a weekend can't be all seven days"
     }
   }
 }
@@ -45,6 +54,7 @@ pub InvalidHolidays is Shown {
 // The numbers are plain Ints so that a wrong one is refused, where a ranged type would panic.
 pub fn HolidayRule.new(
   day: YearlyDay,
+  observance: Observance = :no_substitute,
   moved_by: Int = 0,
   first_year: Int = 0,
   last_year: Int = 9999,
@@ -61,6 +71,7 @@ pub fn HolidayRule.new(
 
   HolidayRule {
     day,
+    observance,
     moved_by: days,
     first_year: first,
     last_year: last,

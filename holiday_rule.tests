@@ -89,4 +89,5 @@ test "each mistake says its own reason" {
   expect "{InvalidHolidays.year_out_of_range(-1)}" == "a year must be from 0 to 9999, and not -1"
   expect "{InvalidHolidays.first_year_after_last(2030, 2029)}"
     == "the first year, 2030, is after the last, 2029"
+  expect "{InvalidHolidays.seven_day_weekend}" == "a weekend can't be all seven days"
 }

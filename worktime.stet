@@ -26,6 +26,7 @@ pub type Opening = hours.Opening
 pub type SpecialDay = hours.SpecialDay
 pub type InvalidHours = hours.InvalidHours
 pub type YearlyDay = holiday_rule.YearlyDay
+pub type Observance = holiday_rule.Observance
 pub type HolidayRule = holiday_rule.HolidayRule
 pub type HolidayList = holiday_list.HolidayList
 pub type InvalidHolidays = holiday_rule.InvalidHolidays
@@ -143,8 +144,8 @@ pub fn Calendar.with_holidays(self, dates: [Date]) -> Calendar {
   @difference(Calendar { timeline: Timeline.during(hours.holiday_spans(dates)) })
 }
 
-// Closes the list's holidays in every year. The result holds each of them, so it takes as long to
-// combine as if they had all been given to `with_holidays`.
+// Closes the list's holidays and substitutes in every year. The result holds each of them, so it
+// takes as long to combine as if they had all been given to `with_holidays`.
 pub fn Calendar.with_holiday_rules(self, holidays: HolidayList) -> Calendar {
   @with_holidays(holidays.dates(LocalMoment.earliest().date(), LocalMoment.latest().date()))
 }

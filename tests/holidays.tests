@@ -2,7 +2,7 @@
 
 import time { Date }
 import worktime {
-  Calendar, HolidayList, HolidayRule, Hours, LocalMoment, Opening, monday_to_friday,
+  Calendar, HolidayList, HolidayRule, Hours, LocalMoment, Opening, Weekday, monday_to_friday,
 }
 
 fn on(text: Str) -> Date { Date.parse(text) else panic("a mistyped date") }
@@ -52,4 +52,120 @@ test "two desks with their own rules cover for each other" {
   another = office().with_holiday_rules(HolidayList([HolidayRule(:date(1, 6))]))
   expect one.union(another).add(at("2027-01-04 17:00"), 8h) == at("2027-01-05 17:00")
   expect one.intersection(another).add(at("2027-01-04 17:00"), 8h) == at("2027-01-07 17:00")
+}
+
+fn nearest(month: Int, day: Int) -> HolidayRule {
+  HolidayRule(:date(month, day), :nearest_substitute)
+}
+
+fn next_free(month: Int, day: Int) -> HolidayRule {
+  HolidayRule(:date(month, day), :next_free_substitute)
+}
+
+fn england() -> List<HolidayRule> {
+  [
+    next_free(1, 1),
+    next_free(12, 25),
+    next_free(12, 26),
+    HolidayRule(:easter, moved_by: -2),
+    HolidayRule(:easter, moved_by: 1),
+    HolidayRule(:nth(1, :monday, 5)),
+    HolidayRule(:last(:monday, 5)),
+    HolidayRule(:last(:monday, 8)),
+  ]
+}
+
+// The days of the month that are listed in a December.
+fn december(holidays: HolidayList, year: Int) -> List<Int> {
+  holidays.dates(on("{year}-12-01"), on("{year}-12-31")).map(date => Int(date.day))
+}
+
+test "England's rules give its bank holidays" {
+  expect listed(HolidayList(england()), "2027-01-01", "2027-12-31")
+    == [
+      "01-01", "03-26", "03-29", "05-03", "05-31", "08-30", "12-25", "12-26", "12-27", "12-28",
+    ].map(day => "2027-{day}")
+}
+
+test "a substitute doesn't depend on the rules' order, a repeat, or the period that's listed" {
+  holidays = HolidayList(each(england(), england().reversed(), england() + england()))
+  expect december(holidays, 2022) == [25, 26, 27]
+  expect listed(holidays, "2022-12-27", "2022-12-27") == ["2022-12-27"]
+}
+
+test "a deadline steps over Christmas in any year" {
+  desk = office().with_holiday_rules(HolidayList(england()))
+  expect desk.add(at("2028-12-22T15:30"), 8h) == at("2028-12-27T15:30")
+  expect desk.add(at("9999-12-24T15:30"), 8h) == at("9999-12-29T15:30")
+}
+
+test "a substitute belongs to the year of its holiday" {
+  once = HolidayRule(:date(1, 1), :nearest_substitute, first_year: 2028, last_year: 2028)
+  expect listed(HolidayList([once])) == ["2027-12-31", "2028-01-01"]
+  skipped = HolidayRule(:date(1, 1), :nearest_substitute, skipped_years: [2028])
+  expect listed(HolidayList([skipped]), "2027-12-01", "2028-01-31").is_empty()
+}
+
+test "a list can have another weekend, or none" {
+  rules = [next_free(12, 1), next_free(12, 2)]
+  expect december(HolidayList(rules, weekend: [:friday, :saturday]), 2028) == [1, 2, 3, 4]
+  expect december(HolidayList(rules, weekend: []), 2028) == [1, 2]
+}
+
+test "a weekend of all seven days is refused, but not one day that's named seven times" {
+  expect HolidayList([], weekend: Weekday.all.reversed()) fails :seven_day_weekend
+  saturdays = List.filled(7, Weekday.saturday)
+  expect december(HolidayList([next_free(12, 25)], weekend: saturdays), 2027) == [25, 26]
+}
+
+// December 25, 2027 is a Saturday.
+
+test "the nearest substitute is the later on a tie, even if that's already a holiday" {
+  expect december(HolidayList([nearest(12, 25)], weekend: [:saturday]), 2027) == [25, 26]
+  expect december(HolidayList([nearest(12, 25), HolidayRule(:date(12, 24))]), 2027) == [24, 25]
+  all_but_wednesday = Weekday.all.filter(weekday => weekday != :wednesday)
+  expect december(HolidayList([nearest(12, 25)], weekend: all_but_wednesday), 2027) == [22, 25]
+  expect december(HolidayList([nearest(12, 26)], weekend: all_but_wednesday), 2027) == [26, 29]
+}
+
+test "next-free substitutes are placed after the nearest ones" {
+  expect december(HolidayList([next_free(12, 25), nearest(12, 26)]), 2027) == [25, 26, 27, 28]
+}
+
+test "a date that several rules give gets one substitute of each kind" {
+  also_christmas = HolidayRule(:date(12, 24), :next_free_substitute, moved_by: 1)
+  rules = [next_free(12, 25), also_christmas, nearest(12, 25), HolidayRule(:date(12, 25))]
+  expect december(HolidayList(rules), 2027) == [24, 25, 27]
+}
+
+test "substitutes go by the list alone, and not by the calendar" {
+  holidays = HolidayList([next_free(12, 25)])
+  desk = office().with_holidays([on("2027-12-27")]).with_holiday_rules(holidays)
+  expect desk.add(at("2027-12-24 17:00"), 1h) == at("2027-12-28 10:00")
+}
+
+test "next-free substitutes can queue for years" {
+  rules = List.filled_by(366, days => {
+    HolidayRule(:date(1, 1), :next_free_substitute, days, first_year: 2028, last_year: 2028)
+  })
+
+  // 2028 has 314 days that aren't Mondays, and each takes one of the Mondays that follow it.
+  holidays = HolidayList(rules, weekend: Weekday.all.filter(weekday => weekday != :monday))
+  expect listed(holidays).size == 366 + 314
+  expect listed(holidays, "2034-12-20") == ["2034-12-25", "2035-01-01"]
+}
+
+// The year 0 begins on a Saturday, and 9999 ends on a Friday.
+
+test "a substitute outside the years 0 to 9999 is dropped, and no other day takes its place" {
+  expect listed(HolidayList([nearest(1, 1)]), to: "0000-12-01") == ["0000-01-01"]
+  rule = each(nearest(12, 31), next_free(12, 31))
+  expect december(HolidayList([rule], weekend: [:friday]), 9999) == [31]
+}
+
+test "a holiday that's moved outside the years 0 to 9999 gets no substitute inside them" {
+  after = HolidayRule(:date(12, 31), :nearest_substitute, moved_by: 1, first_year: 9999)
+  expect listed(HolidayList([after])).is_empty()
+  before = HolidayRule(:date(1, 1), :next_free_substitute, moved_by: -1, last_year: 0)
+  expect listed(HolidayList([before], weekend: [:friday])).is_empty()
 }
