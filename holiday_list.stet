@@ -1,13 +1,17 @@
 // The days off that a list of holiday rules gives, in all of the years 0 to 9999.
 
-import time { Date, DayNumber }
+import time { Date, DayNumber, TimeOfDay }
+import ./core/spans { Span }
+import ./core/ticks
 import ./holiday_rule { HolidayRule, InvalidHolidays, Observance }
 import ./hours { Weekday }
+import ./local_moment { LocalMoment }
 
 const last_day: DayNumber = 2_932_896  // December 31, 9999.
 
 // Every year is worked out once, when the list is made, so no answer depends on what's asked for.
-pub type HolidayList { days_off: List<DayNumber> }
+// `half_days` has the closed part of each.
+pub type HolidayList { days_off: List<DayNumber>, internal readonly half_days: List<Span> }
 
 // The rules may come in any order, and be repeated. `weekend` only says which holidays get a
 // substitute and where that can go. It closes nothing itself.
@@ -17,15 +21,15 @@ pub fn HolidayList.new(
 ) -> HolidayList fails InvalidHolidays {
   if Weekday.all.all(weekday => weekend.has(weekday)) { fail :seven_day_weekend }
 
-  holidays = days_of(rules)
+  holidays = days_of(rules.filter(rule => rule.observance is not :half_day_from(_)))
   nearest = owed(rules, weekend, :nearest_substitute).filter_map(day => nearest_to(day, weekend))
   taken = holidays + nearest
   next_free = place_next_free(owed(rules, weekend, :next_free_substitute), weekend, Set.of(taken))
-  HolidayList { days_off: in_order(taken + next_free) }
+  HolidayList { days_off: in_order(taken + next_free), half_days: rules.flat_map(half_day_spans) }
 }
 
 // Lists the holidays and substitutes from one date to another, both included, in order and each
-// once.
+// once. A date that's only a half day is left out.
 pub fn HolidayList.dates(self, from: Date, to: Date) -> List<Date> {
   start = @days_off.partition_point(day => day < from.day_number())
   end = @days_off.partition_point(day => day <= to.day_number())
@@ -35,6 +39,15 @@ pub fn HolidayList.dates(self, from: Date, to: Date) -> List<Date> {
 
 fn days_of(rules: [HolidayRule]) -> List<DayNumber> {
   in_order(rules.flat_map(rule => rule.days()))
+}
+
+fn half_day_spans(rule: HolidayRule) -> List<Span> {
+  :half_day_from(from) = rule.observance else return []
+  rule.days().map(day => until_midnight(Date.from_day_number(day), from))
+}
+
+fn until_midnight(date: Date, from: TimeOfDay) -> Span {
+  Span { start: LocalMoment.of(date, from).tick, end: LocalMoment.start_of(date).tick + ticks.day }
 }
 
 // The holidays that are owed this kind of substitute, earliest first.

@@ -1,6 +1,6 @@
 // A holiday that comes back every year, and the days on which it falls.
 
-import time { Date, DayNumber, Month, Year }
+import time { Date, DayNumber, Month, TimeOfDay, Year }
 import ./hours { Weekday }
 
 // The day that a rule names in each year. Months go from 1 to 12.
@@ -13,8 +13,9 @@ pub type YearlyDay =
 // How a holiday is kept. One on a weekend day stays closed, whether or not it gets a substitute.
 pub type Observance =
   | no_substitute
-  | nearest_substitute    // The closest day that isn't a weekend day, or the later of two.
-  | next_free_substitute  // The first later day that the list doesn't already have off.
+  | nearest_substitute        // The closest day that isn't a weekend day, or the later of two.
+  | next_free_substitute      // The first later day that the list doesn't already have off.
+  | half_day_from(TimeOfDay)  // Closed only from then until midnight, and never substituted.
 
 type Move = Int where -366 <= it <= 366
 

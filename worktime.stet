@@ -144,10 +144,12 @@ pub fn Calendar.with_holidays(self, dates: [Date]) -> Calendar {
   @difference(Calendar { timeline: Timeline.during(hours.holiday_spans(dates)) })
 }
 
-// Closes the list's holidays and substitutes in every year. The result holds each of them, so it
-// takes as long to combine as if they had all been given to `with_holidays`.
+// Closes the list's holidays, substitutes and half days in every year. The result holds each of
+// them, so it takes as long to combine as if they had all been given to `with_holidays`.
 pub fn Calendar.with_holiday_rules(self, holidays: HolidayList) -> Calendar {
-  @with_holidays(holidays.dates(LocalMoment.earliest().date(), LocalMoment.latest().date()))
+  dates = holidays.dates(LocalMoment.earliest().date(), LocalMoment.latest().date())
+  closed = hours.holiday_spans(dates) + holidays.half_days
+  @difference(Calendar { timeline: Timeline.during(closed) })
 }
 
 // Gives each of these dates its own hours, in place of all that it had from midnight to midnight.

@@ -1,8 +1,9 @@
 // Lists of holiday rules, and calendars that are closed by them, as a caller sees them.
 
-import time { Date }
+import time { Date, TimeOfDay }
 import worktime {
-  Calendar, HolidayList, HolidayRule, Hours, LocalMoment, Opening, Weekday, monday_to_friday,
+  Calendar, HolidayList, HolidayRule, Hours, LocalMoment, Opening, SpecialDay, Weekday,
+  monday_to_friday,
 }
 
 fn on(text: Str) -> Date { Date.parse(text) else panic("a mistyped date") }
@@ -168,4 +169,46 @@ test "a holiday that's moved outside the years 0 to 9999 gets no substitute insi
   expect listed(HolidayList([after])).is_empty()
   before = HolidayRule(:date(1, 1), :next_free_substitute, moved_by: -1, last_year: 0)
   expect listed(HolidayList([before], weekend: [:friday])).is_empty()
+}
+
+fn half_day(month: Int, day: Int, from: Str) -> HolidayRule {
+  HolidayRule(
+    :date(month, day),
+    :half_day_from(TimeOfDay.parse(from) else panic("a mistyped time")),
+  )
+}
+
+fn desk_with_christmas_eve() -> Calendar {
+  office().with_holiday_rules(HolidayList(england() + [half_day(12, 24, "13:00")]))
+}
+
+test "a half day closes from its time, and opens nothing" {
+  desk = desk_with_christmas_eve()
+  deadline = desk.deadline(at("2027-12-24T09:00"), 8h)
+  expect deadline.due == at("2027-12-29T13:00")
+  expect deadline.stretches.map(stretch => "{stretch}")
+    == ["2027-12-24T09:00 to 2027-12-24T13:00", "2027-12-29T09:00 to 2027-12-29T13:00"]
+  expect not desk.is_open(at("2028-12-24T10:00"))
+}
+
+test "a later special day opens a substitute" {
+  special = SpecialDay { date: on("2027-12-28"), hours: [Hours.parse("10:00-14:00")] }
+  expect desk_with_christmas_eve().with_special_days([special]).add(at("2027-12-24T09:00"), 8h)
+    == at("2027-12-28T14:00")
+}
+
+test "a half day ends at midnight, even the last one, and the earlier of two counts" {
+  holidays = HolidayList([half_day(12, 31, "15:00"), half_day(12, 31, "13:00:00.001")])
+  calendar = Calendar.always_open().with_holiday_rules(holidays)
+  expect calendar.add(at("2027-12-31 13:00"), 2ms) == at("2028-01-01 00:00:00.001")
+  expect calendar.add(at("9999-12-31 13:00"), 1ms) == at("9999-12-31 13:00:00.001")
+  expect calendar.add(at("9999-12-31 13:00"), 2ms) fails :out_of_range
+}
+
+test "a half day isn't listed and is free for a substitute, even if it starts at midnight" {
+  from = each("00:00", "13:00")
+  expect listed(HolidayList([half_day(12, 27, from)])).is_empty()
+  holidays = HolidayList([half_day(12, 27, from), next_free(12, 25)])
+  expect december(holidays, 2027) == [25, 27]
+  expect not office().with_holiday_rules(holidays).is_open(at("2027-12-27 09:00"))
 }
