@@ -1,14 +1,17 @@
 // Runs the package on the largest calendars and periods, checks the answers and prints the times.
 
 import time { Date, TimeOfDay }
-import worktime { Calendar, Hours, LocalMoment, Opening, SpecialDay, Weekday, monday_to_friday }
+import worktime {
+  Calendar, HolidayList, HolidayRule, Hours, LocalMoment, Opening, SpecialDay, Weekday,
+  monday_to_friday,
+}
 
 // The years 0 to 9999 are a whole number of weeks.
 const all_weeks = 521_775
 
 data WrongAnswer { job: Text }
 
-fn timed(job: Str, is_right: fn() -> Bool fails worktime.Refusal) {
+fn timed(job: Str, is_right: fn() -> Bool fails worktime.Refusal | worktime.InvalidHolidays) {
   started = Clock.monotonic()
   if not is_right() { fail WrongAnswer { job } }
   Console.print("{(Clock.monotonic() - started).ms()} ms: {job}")
@@ -61,6 +64,20 @@ fn main() {
   timed("every date as a special day", () => {
     days = dates.reversed().map(date => SpecialDay { date, hours: [short_hours] })
     office.with_special_days(days).add(first, dates.size * 1h).date() == last.date()
+  })
+
+  // Each Monday that's left takes a substitute, from a queue that grows for all ten thousand years.
+  timed("a rule for each of 300 days in the year, with a six-day weekend", () => {
+    var rules = List<HolidayRule>()
+    for days in 0..300 {
+      rules.push(HolidayRule(:date(1, 1), :next_free_substitute, days))
+    }
+
+    holidays = HolidayList(rules, weekend: Weekday.all[1..])
+    holidays.dates(first.date(), last.date())
+        == dates.filter(date => date.day_of_year() <= 300 or date.weekday() == 1)
+      and office.with_holiday_rules(holidays).working_time(first, last)
+        == dates.count(date => date.day_of_year() > 300 and 2 <= date.weekday() <= 5) * 8h
   })
 
   busy = half_minutes()

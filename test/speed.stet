@@ -2,11 +2,12 @@
 //
 // Each job is compared with a near deadline on a plain calendar, timed on the same machine.
 // Binary searches make a job a few times slower than that, and a walk makes it hundreds of times
-// slower.
+// slower. Making a calendar from twenty holiday rules is judged by the clock, as it has a limit.
 
 import time { TimeOfDay }
 import worktime {
-  Calendar, Hours, LocalMoment, Opening, Refusal, SpecialDay, Weekday, monday_to_friday,
+  Calendar, HolidayList, HolidayRule, Hours, LocalMoment, Opening, Refusal, SpecialDay, Weekday,
+  monday_to_friday,
 }
 
 const max_slowdown = 40
@@ -15,6 +16,7 @@ const calls_per_round = 1000
 
 data WrongAnswer { job: Text }
 data TooSlow { job: Text, slowdown: Int }
+data TooSlowToMake { job: Text, took: Duration }
 
 // The fastest round counts, since other work on the machine can only add time.
 fn best_time(job: Str, is_right: fn(Duration) -> Bool fails Refusal) -> Duration {
@@ -58,6 +60,25 @@ fn every_other_second() -> Calendar {
   Calendar.weekly(openings)
 }
 
+// The fastest of three tries counts, as in `best_time`.
+fn made_from_twenty_rules(job: Str, usual: Calendar, weekend: [Weekday]) -> Calendar {
+  var took = 1h, calendar = usual
+  for _ in 0..3 {
+    started = Clock.monotonic()
+    var rules = List<HolidayRule>()
+    for i in 0..20 {
+      rules.push(HolidayRule(:easter, :next_free_substitute, moved_by: 17 * i - 70))
+    }
+
+    calendar = usual.with_holiday_rules(HolidayList(rules, weekend))
+    took = min(took, Clock.monotonic() - started)
+  }
+
+  Console.print("{took.ms()} ms to make: {job}")
+  if took >= 1s { fail TooSlowToMake { job, took } }
+  calendar
+}
+
 fn at(text: Str) -> LocalMoment { LocalMoment.parse(text) else panic("a mistyped moment") }
 
 fn main() {
@@ -70,7 +91,11 @@ fn main() {
     ("office hours", office),
     ("521,775 holidays", office.with_holidays(tuesdays)),
     ("302,400 stretches a week", every_other_second()),
+    ("twenty rules", made_from_twenty_rules("twenty rules", office, [:saturday, :sunday])),
   ]
+
+  // With one working day a week, nearly every holiday has a substitute, and they queue.
+  _ = made_from_twenty_rules("a six-day weekend", office, Weekday.all[1..])
 
   // A walk could start from either end, of all time or of a week.
   for (name, calendar) in calendars {
