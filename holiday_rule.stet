@@ -27,6 +27,7 @@ pub type HolidayRule {
   last_year: Year,
   skipped_years: Set<Int>,
 }
+  claim @day.is_valid()
 
 pub type InvalidHolidays =
   | no_such_day(month: Int, day: Int)
@@ -51,6 +52,43 @@ pub InvalidHolidays is Shown {
   }
 }
 
+// Whether some year has this day.
+pub spec fn YearlyDay.is_valid(self) -> Bool {
+  match self {
+    :date(2, day) => 1 <= day <= 29
+    :date(4 | 6 | 9 | 11, day) => 1 <= day <= 30
+    :date(month, day) => 1 <= month <= 12 and 1 <= day <= 31
+    :nth(count, _, month) => 1 <= count <= 5 and 1 <= month <= 12
+    :last(_, month) => 1 <= month <= 12
+    :easter => true
+  }
+}
+
+// What each kind of day means in the claims, which take `easter_sunday`'s word for Easter.
+pub spec fn YearlyDay.names(self, date: Date) -> Bool {
+  match self {
+    :date(month, day) => date.month == month and date.day == day
+    :nth(count, weekday, month) =>
+      date.month == month and date.weekday() == Int(weekday) + 1 and (date.day + 6) / 7 == count
+    :last(weekday, month) => date.month == month
+      and date.weekday() == Int(weekday) + 1
+      and Date.of(date.year, month, date.day + 7) is none
+    :easter => easter_sunday(date.year) == date
+  }
+}
+
+pub spec fn HolidayRule.falls_on(self, day: DayNumber) -> Bool {
+  opaque
+
+  DayNumber.of(day - @moved_by) is some(named) and @holds_for(Date.from_day_number(named))
+}
+
+spec fn HolidayRule.holds_for(self, named: Date) -> Bool {
+  @day.names(named)
+    and @first_year <= named.year <= @last_year
+    and not @skipped_years.has(named.year)
+}
+
 // The years go by the day that's named, before it's moved, and include the first and the last.
 // The numbers are plain Ints so that a wrong one is refused, where a ranged type would panic.
 pub fn HolidayRule.new(
@@ -61,6 +99,22 @@ pub fn HolidayRule.new(
   last_year: Int = 9999,
   skipped_years: [Int] = [],
 ) -> HolidayRule fails InvalidHolidays {
+  claim succeeds
+    == (day.is_valid()
+      and -366 <= moved_by <= 366
+      and 0 <= first_year <= last_year <= 9999
+      and every year in skipped_years { 0 <= year <= 9999 })
+  claim if succeeds { result.observance == observance }
+  claim if succeeds {
+    every date: Date {
+      result.falls_on(date.day_number())
+        == (date.plus_days(-moved_by) is some(named)
+          and day.names(named)
+          and first_year <= named.year <= last_year
+          and not skipped_years.has(named.year))
+    }
+  }
+
   if day.mistake() is some(mistake) { fail mistake }
   days = Move.of(moved_by) else fail :move_out_of_range(moved_by)
   first = Year.of(first_year) else fail :year_out_of_range(first_year)
@@ -82,21 +136,38 @@ pub fn HolidayRule.new(
 
 // Lists every day on which the rule falls in the years 0 to 9999.
 internal fn HolidayRule.days(self) -> List<DayNumber> {
+  claim every day: DayNumber { result.has(day) == @falls_on(day) }
+
   var days = List<DayNumber>()
   for year in @first_year..@last_year + 1 {
+    invariant every day: DayNumber { days.has(day) == (@falls_on(day) and @year_of(day) < year) }
+
     if @day_for(year) is some(day) { days.push(day) }
   }
 
   days
 }
 
+// The year of the day that was named, if the rule falls on `day`.
+spec fn HolidayRule.year_of(self, day: DayNumber) -> Int {
+  if DayNumber.of(day - @moved_by) is some(named) { Date.from_day_number(named).year } else { -1 }
+}
+
 fn HolidayRule.day_for(self, year: Year) -> DayNumber? {
+  proved require @first_year <= year <= @last_year
+
+  claim every day: DayNumber {
+    (result == day) == (@falls_on(day) and @year_of(day) == year)
+  }
+
   if @skipped_years.has(year) { return none }
   named = try @day.in_year(year)
   DayNumber.of(named.day_number() + @moved_by)
 }
 
 fn YearlyDay.mistake(self) -> InvalidHolidays? {
+  claim (result is none) == @is_valid()
+
   leap_year = 2000
   match self {
     :date(month, _) | :nth(_, _, month) | :last(_, month) if Month.of(month) is none =>
@@ -108,7 +179,9 @@ fn YearlyDay.mistake(self) -> InvalidHolidays? {
 }
 
 fn YearlyDay.in_year(self, year: Year) -> Date? {
-  proved require @mistake() is none
+  proved require @is_valid()
+
+  claim every date: Date { (result == date) == (date.year == year and @names(date)) }
 
   match self {
     :date(month, day) => Date.of(year, month, day)
@@ -121,6 +194,16 @@ fn YearlyDay.in_year(self, year: Year) -> Date? {
 
 // The first such weekday on or after that day of the month, unless the month ends before it.
 fn first_in_month_from(year: Year, month: Month, day: Int, weekday: Weekday) -> Date? {
+  proved require 1 <= day <= 29
+
+  claim every date: Date {
+    (result == date)
+      == (date.year == year
+        and date.month == month
+        and day <= date.day < day + 7
+        and date.weekday() == Int(weekday) + 1)
+  }
+
   start = try Date.of(year, month, day)
   Date.of(year, month, day + days_until(start, weekday))
 }
@@ -131,6 +214,11 @@ fn days_until(date: Date, weekday: Weekday) -> Int {
 
 // Easter is the first Sunday after the church's full moon on or after March 21.
 fn easter_sunday(year: Year) -> Date? {
+  claim result is some(date)
+    and date.year == year
+    and date.weekday() == 7
+    and (date.month == 3 and date.day >= 22 or date.month == 4 and date.day <= 25)
+
   // The moon's dates repeat every 19 years. They shift when a century's leap day is left out, and
   // the other way eight times in 2,500 years.
   cycle = year % 19
