@@ -27,6 +27,11 @@ pub type HolidayList {
     LocalMoment.earliest().tick <= span.start and span.end <= LocalMoment.latest().tick + 1
   }
 
+internal spec fn HolidayList.closes(self, moment: LocalMoment) -> Bool {
+  covers(@half_days, moment.tick)
+    or any day in @days_off { moment.is_on(Date.from_day_number(day)) }
+}
+
 // The rules may come in any order, and be repeated. `weekend` only says which holidays get a
 // substitute and where that can go. It closes nothing itself.
 pub fn HolidayList.new(

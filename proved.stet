@@ -1,9 +1,14 @@
 // Laws that relate several calls. This file is only here for its proofs.
 
-import time { Date, TimeOfDay }
+import time { Date, DayNumber, TimeOfDay }
 import ./core/endless { EndlessMoment }
 import ./core/ticks { day, week }
-import ./worktime { Calendar, Hours, LocalMoment, Opening, SpecialDay, Stretch, Weekday }
+import ./holiday_terms {
+  are_in_order, are_placed, is_free, is_holiday, is_nearest_substitute, is_weekend_day,
+}
+import ./worktime {
+  Calendar, HolidayList, HolidayRule, Hours, LocalMoment, Opening, SpecialDay, Stretch, Weekday,
+}
 
 // The cut may be anywhere, even outside the period.
 pub proof fn working_time_is_the_sum_of_its_parts(
@@ -184,6 +189,120 @@ pub proof fn special_hours_fall_on_their_date(
       or (days_later != 0 and calendar.is_open(moment)))
 }
 
+pub proof fn a_weekend_falls_on_its_weekdays(weekend: [Weekday], date: Date) {
+  claim is_weekend_day(weekend, date.day_number())
+    == any weekday in weekend { date.weekday() == iso_number(weekday) }
+}
+
+// `moment` can be any microsecond of `date`, and the listing can be of any period around it.
+pub proof fn rules_close_just_the_listed_dates_and_half_days(
+  calendar: Calendar,
+  rules: [HolidayRule],
+  weekend: [Weekday],
+  moment: LocalMoment,
+  date: Date,
+  from: Date,
+  to: Date,
+) {
+  require moment.is_on(date) and from <= date <= to
+
+  spec is_in_half_day = any rule in rules {
+    rule.observance is :half_day_from(at)
+      and rule.falls_on(date.day_number())
+      and moment >= LocalMoment.of(date, at)
+  }
+
+  claim if HolidayList.new(rules, weekend) returns holidays {
+    calendar.with_holiday_rules(holidays).is_open(moment)
+      == (calendar.is_open(moment)
+        and not holidays.dates(from, to).has(date)
+        and not is_in_half_day)
+  }
+}
+
+pub proof fn a_holiday_is_listed_in_any_period_around_it(
+  holidays: HolidayList,
+  date: Date,
+  from: Date,
+  to: Date,
+) {
+  claim holidays.dates(from, to).has(date)
+    == (from <= date <= to and holidays.dates(date, date).has(date))
+}
+
+pub proof fn order_and_repeats_change_no_holiday(
+  rules: [HolidayRule],
+  shuffled: [HolidayRule],
+  weekend: [Weekday],
+  date: Date,
+) {
+  require every rule in rules {
+    any other in shuffled { identical(rule, other) }
+  }
+
+  require every rule in shuffled {
+    any other in rules { identical(rule, other) }
+  }
+
+  claim if HolidayList.new(rules, weekend) returns one
+      and HolidayList.new(shuffled, weekend) returns another {
+    one.dates(date, date).has(date) == another.dates(date, date).has(date)
+  }
+
+  if HolidayList.new(rules, weekend) returns one
+      and HolidayList.new(shuffled, weekend) returns another {
+    prove every number: DayNumber { is_holiday(rules, number) == is_holiday(shuffled, number) }
+    prove every number: DayNumber {
+      is_nearest_substitute(rules, weekend, number)
+        == is_nearest_substitute(shuffled, weekend, number)
+    }
+
+    prove every number: DayNumber { one.owed.has(number) == another.owed.has(number) }
+    same_members_sorted(one.owed, another.owed, (a, b) => a < b)
+    prove are_placed(one.owed, another.next_free, number => is_free(rules, weekend, number))
+    there_is_one_placing(rules, weekend, one.owed, one.next_free, another.next_free, one.owed.size)
+  }
+}
+
+proof fn there_is_one_placing(
+  rules: [HolidayRule],
+  weekend: [Weekday],
+  owed: [DayNumber],
+  one: [DayNumber],
+  another: [DayNumber],
+  count: Int,
+) {
+  require are_placed(owed, one, number => is_free(rules, weekend, number))
+  require are_placed(owed, another, number => is_free(rules, weekend, number))
+  require count >= 0
+  decreases count
+
+  claim min(one.size, count) == min(another.size, count)
+  claim every i in 0..min(one.size, count) { one[i] == another[i] }
+
+  if count > 0 {
+    there_is_one_placing(rules, weekend, owed, one, another, count - 1)
+  }
+}
+
+pub proof fn a_next_free_substitute_is_a_day_off_of_its_own(
+  rules: [HolidayRule],
+  weekend: [Weekday],
+  date: Date,
+) {
+  spec number = date.day_number()
+
+  claim if HolidayList.new(rules, weekend) returns holidays and holidays.next_free.has(number) {
+    holidays.dates(date, date).has(date)
+      and (every weekday in weekend { date.weekday() != iso_number(weekday) })
+      and not is_holiday(rules, number)
+      and not is_nearest_substitute(rules, weekend, number)
+      and every i, one in holidays.next_free {
+        every j, another in holidays.next_free { i == j or one != another }
+      }
+  }
+}
+
 // A refusal's reason depends on what a calendar does outside the years 0 to 9999. The laws from
 // here on say that it does there what its caller described, however it was made.
 
@@ -225,6 +344,16 @@ pub proof fn holidays_never_come_back(calendar: Calendar, dates: [Date], far: En
   require is_off_the_clock(far)
 
   claim calendar.with_holidays(dates).has(far.tick) == calendar.has(far.tick)
+}
+
+pub proof fn holiday_rules_hold_in_no_other_year(
+  calendar: Calendar,
+  holidays: HolidayList,
+  far: EndlessMoment,
+) {
+  require is_off_the_clock(far)
+
+  claim calendar.with_holiday_rules(holidays).has(far.tick) == calendar.has(far.tick)
 }
 
 // A special night on the last date does run into the year 10000.

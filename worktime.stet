@@ -147,7 +147,11 @@ pub fn Calendar.with_holidays(self, dates: [Date]) -> Calendar {
 // Closes the list's holidays, substitutes and half days in every year. The result holds each of
 // them, so it takes as long to combine as if they had all been given to `with_holidays`.
 pub fn Calendar.with_holiday_rules(self, holidays: HolidayList) -> Calendar {
-  dates = holidays.dates(LocalMoment.earliest().date(), LocalMoment.latest().date())
+  claim every moment: LocalMoment {
+    result.is_open(moment) == (@is_open(moment) and not holidays.closes(moment))
+  }
+
+  dates = holidays.days_off.map(day => Date.from_day_number(day))
   closed = hours.holiday_spans(dates) + holidays.half_days
   @difference(Calendar { timeline: Timeline.during(closed) })
 }
