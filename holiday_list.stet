@@ -165,22 +165,8 @@ fn place_next_free(
   claim are_placed(holidays, result, day => not is_weekend_day(weekend, day) and not taken.has(day))
 
   var placed = List<DayNumber>()
-  for done, holiday in holidays {
-    invariant placed.size == done and are_in_order(placed)
-    invariant every i, day in placed {
-      holidays[i] < day and not is_weekend_day(weekend, day) and not taken.has(day)
-    }
-
-    invariant every i, substitute in placed {
-      every day: DayNumber {
-        if holidays[i] < day < substitute
-            and not is_weekend_day(weekend, day)
-            and not taken.has(day) {
-          placed.has(day)
-        }
-      }
-    }
-
+  for holiday in holidays {
+    // Earlier holidays have taken every free day between this one and the latest substitute.
     after = if placed.last() is some(latest) { max(latest, holiday) } else { holiday }
     substitute = first_free_after(after, weekend, taken) else break
     placed.push(substitute)

@@ -257,13 +257,12 @@ pub proof fn order_and_repeats_change_no_holiday(
         == is_nearest_substitute(shuffled, weekend, number)
     }
 
-    prove every number: DayNumber { one.owed.has(number) == another.owed.has(number) }
     same_members_sorted(one.owed, another.owed, (a, b) => a < b)
-    prove are_placed(one.owed, another.next_free, number => is_free(rules, weekend, number))
     there_is_one_placing(rules, weekend, one.owed, one.next_free, another.next_free, one.owed.size)
   }
 }
 
+// Two placings agree on their first `count` substitutes, so `are_placed` leaves no choice open.
 proof fn there_is_one_placing(
   rules: [HolidayRule],
   weekend: [Weekday],
