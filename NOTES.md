@@ -26,18 +26,12 @@ The owner has settled these eight, on which SPEC.md is silent.
 - A `LocalMoment` can be written as JSON, but `Hours`, a `Stretch` and a `Deadline` can't. A caller keeps hours as the text that it parsed, and a stretch as two moments.
 - There's no limit on how long a calendar takes to make, apart from the one below for holiday rules.
 
-Holiday rules:
-- A rule names a month and a day, the first to fifth or the last given weekday of a month, or Easter Sunday by the Gregorian reckoning. It may move that day by up to 366 days either way. A year without such a day gives no holiday.
-- A rule holds in the years 0 to 9999, or from its first year to its last, both included, less any that it skips. These go by the year of the day named, before any move or substitute.
-- A holiday or a substitute that lands outside the years 0 to 9999 is dropped, and no other day takes its place.
-- A list's weekend is Saturday and Sunday, unless it names other days, or none. A holiday on a weekend day stays closed, and its rule may ask for a substitute too. A date gets at most one of each kind, and they go by the list alone.
-- The nearest substitute is the closest day that isn't a weekend day, the later on a tie, even if that's already a holiday.
-- The next free substitute is the first later day that isn't a weekend day, a holiday of the list or another substitute. These are placed in date order, after the nearest ones.
-- A half day closes from its time until midnight. It opens nothing, has no substitute, and counts as free for other rules' substitutes. One from 00:00 closes the whole date, and is still only a half day.
-- A listing has the holidays and substitutes between two dates, both included, in order and each once. It leaves out dates that are only half days, and is empty if the second date is earlier.
-- These can't be written or are refused with a reason, and never panic: a day that no year has, a month, count, move or year out of range, a first year after the last, a half day with a substitute, and a seven-day weekend.
-- A rule that gives no date, such as 29 February in 2027 alone, is accepted. So is a skipped year outside the rule's own years, if it's from 0 to 9999.
+README.md says what holiday rules mean. It leaves out these:
 - Making a calendar from twenty rules takes under a second, and its deadlines are as quick as any.
+- A substitute that would land outside the years 0 to 9999 is dropped, and no other day takes its place.
+- A half day from 00:00 closes its whole date, and is still only a half day: it isn't listed, and counts as free. If a date has several half days, it closes at the earliest.
+- A list's weekend may have no days, and then nothing gets a substitute. It closes nothing itself.
+- A rule that gives no date, such as 29 February in 2027 alone, is accepted. So is a skipped year outside the rule's own years, if it's from 0 to 9999.
 
 The rest:
 - A date that's listed twice in one call of `with_special_days` gets the hours of both entries.

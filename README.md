@@ -36,6 +36,7 @@ Each call returns a new calendar, and any calendars can be combined.
 | `Calendar.open_during(stretches)` | Only in those stretches. Subtract it to pause a ticket. Leave out a pause that doesn't end after it starts, since making that `Stretch` panics. |
 | `Calendar.open_from(moment)` | From then on. Use it to change or end weekly hours for good. |
 | `a.with_holidays(dates)` | As `a`, but closed on those dates, from midnight to midnight. |
+| `a.with_holiday_rules(list)` | As `a`, but closed on the list's holidays and substitutes, from midnight to midnight, and in its half days. |
 | `a.with_special_days(days)` | As `a`, but those dates have their own hours in place of all that `a` has from midnight to midnight. Hours that run past midnight are added to the next date, even if `a` has a holiday there. |
 | `a.union(b)` | When either is. |
 | `a.intersection(b)` | When both are. |
@@ -44,6 +45,72 @@ Each call returns a new calendar, and any calendars can be combined.
 Hours come from `Hours.parse("09:00-17:00")` or `Hours.of(opens, closes)`. They include their opening and not their closing. `22:00-06:00` runs into the next day, and `00:00-24:00` is a whole day. Equal times are refused, since they could mean all day or closed.
 
 Holidays and special days go by dates, and not by shifts. If the usual hours are `22:00-06:00`, a special Tuesday of `22:00-02:00` ends Monday's shift at midnight, and Tuesday's still runs until 06:00. To cancel or shorten one night shift, subtract a stretch with `difference` and `open_during`.
+
+## Holidays that come back every year
+Describe them once, as a list of rules, and close any calendar by it. These are England's bank holidays:
+
+```stet
+import time { Date }
+import local/worktime {
+  Calendar, HolidayList, HolidayRule, Hours, LocalMoment, Opening, monday_to_friday,
+}
+
+fn main() {
+  england = HolidayList([
+    HolidayRule(:date(month: 1, day: 1), :next_free_substitute),
+    HolidayRule(:easter, moved_by: -2),
+    HolidayRule(:easter, moved_by: 1),
+    HolidayRule(:nth(1, :monday, month: 5)),
+    HolidayRule(:last(:monday, month: 5)),
+    HolidayRule(:last(:monday, month: 8)),
+    HolidayRule(:date(month: 12, day: 25), :next_free_substitute),
+    HolidayRule(:date(month: 12, day: 26), :next_free_substitute),
+  ])
+
+  first = Date.of(2027, 1, 1) else panic("not a date")
+  last = Date.of(2027, 12, 31) else panic("not a date")
+  for date in england.dates(first, last) { Console.print("{date}") }
+
+  office = Calendar.weekly([Opening { days: monday_to_friday, hours: Hours.parse("09:00-17:00") }])
+  desk = office.with_holiday_rules(england)
+  received = LocalMoment.parse("2028-12-22T15:30") else panic("not a moment")
+  Console.print("due {desk.add(received, 8h)}")
+}
+```
+```
+2027-01-01
+2027-03-26
+2027-03-29
+2027-05-03
+2027-05-31
+2027-08-30
+2027-12-25
+2027-12-26
+2027-12-27
+2027-12-28
+due 2028-12-27T15:30
+```
+
+**The day** is `:date(month, day)`, `:nth(count, weekday, month)` for the first to the fifth, `:last(weekday, month)`, or `:easter` for Easter Sunday by the Gregorian reckoning. `moved_by` moves it by up to 366 days either way. A year without the day, such as 29 February or a fifth Monday, gives no holiday.
+
+**The years** are 0 to 9999, unless you give `first_year` or `last_year`, which are included, or `skipped_years`. They go by the year of the day named, before any move or substitute. A date that lands outside 0 to 9999 is dropped, and gets no substitute.
+
+**A rule's second argument** says how it's kept:
+
+| Observance | What it closes |
+|-|-|
+| `:no_substitute`, the default | Its date. |
+| `:nearest_substitute` | Its date, and if that's a weekend day, the closest day that isn't. That's the later on a tie, even if it's already a holiday. |
+| `:next_free_substitute` | Its date, and if that's a weekend day, the first later day that isn't a weekend day, a holiday of the list or another substitute. These are placed in date order, after the nearest ones. |
+| `:half_day_from(time_of_day)` | Only from then until midnight. It opens nothing, and counts as free for other rules' substitutes. |
+
+The weekend is Saturday and Sunday, unless you write something like `HolidayList(rules, weekend: [:friday, :saturday])`. A date that several rules give gets at most one substitute of each kind. Substitutes go by the list alone, and never by a calendar's hours or its other holidays.
+
+**`list.dates(from, to)`** gives the holidays and substitutes between two dates, both included, in order and each once. It leaves out dates that are only half days, and is empty if `to` is earlier.
+
+**A mistake** fails with an `InvalidHolidays` that says why: a day that no year has, a month, count, move or year out of range, a first year after the last, or a seven-day weekend. A half day with a substitute can't be written.
+
+**What it costs.** The calendar holds every holiday of all ten thousand years, which for England is 88,550 dates and about 6 MB. Deadlines find them by binary search, but each call that combines the calendar, or gives it more holidays or special days, goes through all of them and makes a result as large. On one machine, England's took about 15 ms to make, and 3 ms for each `union`, `intersection` or `difference`, where plain office hours take about 1 µs. So make it once, and remember that a pause costs that much for each ticket. If that's too slow and you know which years matter, use `with_holidays(list.dates(from, to))`, which has no half days and no holidays outside that period. Time and memory grow with the number of rules and the years that they hold in.
 
 ## Asking it
 | Call | What it returns |
@@ -63,13 +130,17 @@ The first four calls skip whole weeks at once, and find holidays by binary searc
 A `LocalMoment` is what one local clock shows, to the microsecond. It has no time zone, and every day has 24 hours, so a shift across a change to summer time counts as the clock shows it. To get one from an instant, convert it with the `zone` package, as in `wall = my_zone.to_local(Clock.now())` and then `LocalMoment.of(wall.date, wall.time)`. Its `date()` and `time()` go the other way. Where the clocks change, a deadline can fall in the hour that's skipped or repeated, and a later instant can have an earlier reading.
 
 ## What's proved
-These hold for every calendar, moment and amount. The claims are in worktime.stet, local_moment.stet and proved.stet.
+These hold for every calendar, moment and amount. The claims are in worktime.stet, local_moment.stet, holiday_rule.stet, holiday_list.stet and proved.stet.
 - Working time is the count of open microseconds, and is exactly the sum of its parts, wherever the period is cut.
 - For a positive amount, `add` gives the earliest moment with enough working time, and `subtract` the latest. For a negative amount, each does what the other does for the positive one. For `0s`, both give back the same moment.
 - They refuse exactly when there's too little working time between the moment given and `latest()`, or `earliest()` when counting back. So a calendar that never opens again refuses to add any positive amount. Work that would end at the midnight after 9999-12-31 is refused too.
-- A refusal's reason is true. It's `:never_opens_again` or `:never_open_before` exactly when no moment would do, even on a clock with no first or last year, and otherwise it's `:out_of_range`. On that clock, weekly hours go on forever, and holidays, special days and stretches never come back.
+- A refusal's reason is true. It's `:never_opens_again` or `:never_open_before` exactly when no moment would do, even on a clock with no first or last year, and otherwise it's `:out_of_range`. On that clock, weekly hours go on forever, and holidays, holiday rules, special days and stretches give nothing outside the years 0 to 9999, apart from a special night on the last date.
 - `deadline` gives the moment or the refusal that `add` does. All three always finish.
 - Each calendar in the first table is open exactly when the table says. Hours from `Hours.of` fall at their times on their weekday or special date, and a holiday closes just its date. That takes std's word for which date and weekday a day has.
+- A holiday rule falls on exactly the dates that its day, move and years describe, and a list has exactly the holidays, substitutes and half days described above. A rule or a list is refused exactly when it has one of those mistakes. Easter is a Sunday from 22 March to 25 April, but which one is only tested.
+- A calendar closed by rules loses exactly the listed dates and the closed part of its half days, and nothing else changes. A listing is in order, with each date once.
+- Whether a date is listed never depends on the rules' order, a repeated rule, or which period around it is listed.
+- A next-free substitute is never a weekend day, or another holiday or substitute of its list.
 - Stretches are in order, never touch, and cover exactly the open time in their period. A deadline's add up to the size of its amount.
 - A moment from `LocalMoment.of` gives back its date and time. `plus` and `since` are exact, and `plus` gives none only past `earliest()` or `latest()`.
 - No call into the package panics. Building a `Stretch` that doesn't end after it starts does, in the caller, where that's checked at run time.
@@ -79,8 +150,9 @@ The proofs assume std's own claims, and that memory doesn't run out.
 ## What's only tested
 - Reading moments and hours, and printing moments, stretches and refusals. The proofs start from what `parse` returned.
 - That `earliest()` and `latest()` are the very ends of the years 0 to 9999, what `monday_to_friday` and `Hours.all_day()` hold, and the `date()` and `time()` of a moment between two milliseconds.
-- What the example above and the demo print. test/examples.sh runs both.
-- Speed. test/speed.stet asks for near and far deadlines, on calendars with up to 521,775 holidays or 302,400 stretches a week. It also lists single stretches that come after, or last for, thousands of years. It fails if one takes over 40 times as long as a near deadline on plain office hours. On one machine, the slowest took about 5 times as long, and a plain `add` took under 0.2 µs.
+- Which Sunday is Easter, by comparing all ten thousand years with another formula. Also the defaults of a rule and a list, which reason a mistake is given, and how that prints.
+- What the examples above and the demo print. test/examples.sh runs them.
+- Speed. test/speed.stet asks for near and far deadlines, on calendars with up to 521,775 holidays, 302,400 stretches a week or twenty holiday rules. It also lists single stretches that come after, or last for, thousands of years. It fails if one takes over 40 times as long as a near deadline on plain office hours. On one machine, the slowest took about 5 times as long, and a plain `add` took under 0.2 µs. It also fails if making a calendar from twenty rules takes a second, which took about 50 ms.
 - The largest calendars. test/scale.stet checks their answers, and prints how long they take to make without judging that. Making all 3.65 million dates special days took up to 2 s and under 1 GB.
 
-As a check on the claims themselves, tests/model.tests compares drawn calendars with a slow model, in whole hours and to the microsecond, at both ends of the years 0 to 9999 and in between.
+As a check on the claims themselves, tests/model.tests compares drawn calendars with a slow model, in whole hours and to the microsecond, at both ends of the years 0 to 9999 and in between. tests/holiday_model.tests does the same for drawn lists of holiday rules.

@@ -1,5 +1,5 @@
 #!/bin/sh
-# Runs README.md's example from a project of its own, and the demo, and checks all that they print.
+# Runs README.md's examples from a project of its own, and the demo, and checks all that they print.
 set -eu
 
 package=$PWD
@@ -57,3 +57,7 @@ readme_block 1 > src/main.stet
 stet add "$package" local/worktime
 stet build src/main.stet --dev -o "$work/example"
 readme_block 2 | expect 0 "$work/example"
+
+readme_block 3 > src/main.stet
+stet build src/main.stet --dev -o "$work/england"
+readme_block 4 | expect 0 "$work/england"
