@@ -1,19 +1,21 @@
 # Notes
 
 ## Open questions
-None.
+- Should every pause push a deadline back by all of its working time? The ticket on pauses says "the working time in each pause". Read to the letter, that counts an hour twice if two pauses overlap or one is logged twice, and counts a pause that's before the start or after the deadline. The deadline would then be later than the moment at which enough working time has passed, against rule 2. So rule 2 is kept: paused time counts once, and only between the start and the deadline.
 
 ## Rules that must always hold
 1. Working time between two moments is the time that the calendar is open between them, so it's exactly the sum of its parts, wherever the period is cut.
-2. A deadline is the earliest moment at which enough working time has passed. Counting back gives the latest moment that leaves enough.
+2. A deadline is the earliest moment at which enough working time has passed. Counting back gives the latest moment that leaves enough. Time in a ticket's pauses isn't working time for its deadline.
 3. A calendar that never opens again gives a refusal, and never a wrong date or an endless search. A deadline in the years 0 to 9999 is never refused, and a refusal's reason is true of the calendar.
 4. A union is open when either calendar is, an intersection when both are, and a difference when the first is and the second isn't.
 5. A calendar is open in the hours that I described and no others. A holiday is closed all day, unless a later call opens it. A special day has its own hours in place of all that its date had, and its night is added to the next date.
-6. The stretches of a deadline are all the open time that it consumed, in order, with nothing closed and nothing twice.
-7. A deadline centuries away comes as quickly as tomorrow's, however many holidays are on the way. Listing its stretches takes time for each one, and none for the weeks or holidays between them.
+6. The stretches of a deadline are all the open time that it consumed, in order, with nothing closed, nothing paused and nothing twice.
+7. A deadline centuries away comes as quickly as tomorrow's, however many holidays are on the way. Listing its stretches takes time for each one, and none for the weeks or holidays between them, paused or not.
 8. A calendar closed by rules loses exactly the listed dates and the closed part of its half days, and nothing else changes.
 9. Whether a date is a holiday never depends on the rules' order, a repeated rule, or the period that I list.
 10. A next-free substitute is a day off of its own: never a weekend day, or another holiday or substitute of its list.
+11. With no pauses, every answer is the calendar's own, as it was before there were pauses.
+12. The order in which pauses are given never changes an answer.
 
 ## Other rules
 The owner has settled these eight, on which SPEC.md is silent.
@@ -22,7 +24,7 @@ The owner has settled these eight, on which SPEC.md is silent.
 - Every day has 24 hours, and a calendar has no zone. A shift that spans a change to or from summer time counts as the clock shows it. A deadline can fall in the hour that's skipped, and an answer just after the clocks go back can have negative working time.
 - If a date is both a holiday and a special day, the later call wins, as it does when a special night runs into a holiday. Such a night also runs into a special day with no hours in the same call.
 - If a calendar is still open as the year 9999 ends, and closes for good that night, the reason is `:out_of_range` if its last hours would be enough, and `:never_opens_again` if they wouldn't.
-- A pause of no length is a mistake. A stretch has to end after it starts, and building one that doesn't panics in the caller.
+- A pause that doesn't end after it starts counts for nothing, and never panics. A stretch still has to end after it starts, and building one that doesn't panics in the caller.
 - A `LocalMoment` can be written as JSON, but `Hours`, a `Stretch` and a `Deadline` can't. A caller keeps hours as the text that it parsed, and a stretch as two moments.
 - There's no limit on how long a calendar takes to make, apart from the one below for holiday rules.
 
@@ -34,6 +36,7 @@ README.md says what holiday rules mean. It leaves out these:
 - A rule that gives no date, such as 29 February in 2027 alone, is accepted. So is a skipped year outside the rule's own years, if it's from 0 to 9999.
 
 The rest:
+- On England's calendar, the due moments of 100,000 tickets with three pauses each take under a second in all.
 - A date that's listed twice in one call of `with_special_days` gets the hours of both entries.
 - `LocalMoment.parse` takes a T or a space before the time, and drops digits finer than a microsecond. It refuses a zone or an offset. It reads all of a leap second, 23:59:60 on June 30 or December 31, as the next midnight, so a later reading never gives an earlier moment. It refuses a second 60 at any other time, even where a zone has its leap second then.
 - `Hours.parse` takes `24:00` or `24:00:00` as a closing time, and never as an opening one. It drops digits finer than a millisecond.
