@@ -10,6 +10,7 @@ must not panic
 
 import time { Date }
 import ./core/endless
+import ./core/paused
 import ./core/spans { Span }
 import ./core/ticks { horizon }
 import ./core/timeline { Timeline }
@@ -18,6 +19,7 @@ import ./holiday_list
 import ./holiday_rule
 import ./hours
 import ./local_moment { LocalTick }
+import ./pause { is_paused, paused_spans }
 
 pub type LocalMoment = local_moment.LocalMoment
 pub type Weekday = hours.Weekday
@@ -30,6 +32,7 @@ pub type Observance = holiday_rule.Observance
 pub type HolidayRule = holiday_rule.HolidayRule
 pub type HolidayList = holiday_list.HolidayList
 pub type InvalidHolidays = holiday_rule.InvalidHolidays
+pub type Pause = pause.Pause
 
 pub const monday_to_friday: List<Weekday> = [:monday, :tuesday, :wednesday, :thursday, :friday]
 
@@ -72,20 +75,43 @@ pub spec fn Calendar.open_micros(self, from: LocalMoment, to: LocalMoment) -> In
   @timeline.open_ticks(from.tick, to.tick)
 }
 
+// The same for a ticket, whose clock runs in each microsecond that's open and in no pause.
+pub spec fn Calendar.running_micros(
+  self,
+  from: LocalMoment,
+  to: LocalMoment,
+  pauses: [Pause],
+) -> Int {
+  range_list(from.tick, to.tick).count(tick => @timeline.has(tick) and not is_paused(pauses, tick))
+}
+
+// The open time from `from` up to `to` that the pauses take away.
+spec fn Calendar.paused_micros(self, from: LocalMoment, to: LocalMoment, pauses: [Pause]) -> Int {
+  @open_micros(from, to) - @running_micros(from, to, pauses)
+}
+
 // What `is_open` would say of any tick, if the clock had no first or last year.
 internal spec fn Calendar.has(self, tick: Int) -> Bool { endless.is_open(@timeline, tick) }
 
 // What the reasons mean in the claims, for a count of `micros` from `start` that was refused. They
-// ask whether the calendar has that much open time on a clock with no first or last year.
-pub spec fn Calendar.true_reason(self, start: LocalMoment, micros: Int) -> Refusal {
+// ask whether the calendar has that much open time on a clock with no first or last year, on top of
+// all that the pauses take away.
+pub spec fn Calendar.true_reason(
+  self,
+  start: LocalMoment,
+  micros: Int,
+  pauses: [Pause],
+) -> Refusal {
   if micros > 0 {
-    if endless.has_enough_after(@timeline, start.tick, micros) {
+    needed = micros + @paused_micros(start, LocalMoment.latest(), pauses)
+    if endless.has_enough_after(@timeline, start.tick, needed) {
       :out_of_range
     } else {
       :never_opens_again
     }
   } else {
-    if endless.has_enough_before(@timeline, start.tick, -micros) {
+    needed = -micros + @paused_micros(LocalMoment.earliest(), start, pauses)
+    if endless.has_enough_before(@timeline, start.tick, needed) {
       :out_of_range
     } else {
       :never_open_before
@@ -117,7 +143,7 @@ pub fn Calendar.never_open() -> Calendar {
 }
 
 // Makes a calendar that's open only in these stretches, which may overlap and come in any order.
-// Combine it with another for what whole dates can't say, such as a pause while a customer replies.
+// Combine it with another for what whole dates can't say, such as a shift that's cut short.
 pub fn Calendar.open_during(stretches: [Stretch]) -> Calendar {
   claim every moment: LocalMoment {
     result.is_open(moment) == any stretch in stretches { stretch.start <= moment < stretch.end }
@@ -212,24 +238,28 @@ pub fn Calendar.working_time(self, from: LocalMoment, to: LocalMoment) -> Durati
 
 // Returns the earliest moment by which `amount` of working time has passed since `start`. So work
 // that just fills a day ends at closing time, and not the next morning. Adding 0s returns `start`,
-// and adding a negative amount subtracts.
-pub fn Calendar.add(self, start: LocalMoment, amount: Duration) -> LocalMoment fails Refusal {
+// and adding a negative amount subtracts. Time in `pauses` doesn't count. They may overlap, and
+// come in any order.
+pub fn Calendar.add(self, start: LocalMoment, amount: Duration, pauses: [Pause] = []) -> LocalMoment
+    fails Refusal {
   claim never panics
   claim terminates
   claim if amount > 0s {
-    fails == (@open_micros(start, LocalMoment.latest()) < amount.micros())
+    fails == (@running_micros(start, LocalMoment.latest(), pauses) < amount.micros())
   }
 
   claim if amount < 0s {
-    fails == (@open_micros(LocalMoment.earliest(), start) < -amount.micros())
+    fails == (@running_micros(LocalMoment.earliest(), start, pauses) < -amount.micros())
   }
 
   claim if amount == 0s { succeeds and result == start }
-  claim if succeeds { @working_time(start, result) == amount }
-  claim if fails reason { reason == @true_reason(start, amount.micros()) }
+  claim if succeeds and amount > 0s { @running_micros(start, result, pauses) == amount.micros() }
+  claim if succeeds and amount < 0s { @running_micros(result, start, pauses) == -amount.micros() }
+  claim if succeeds and pauses.is_empty() { @working_time(start, result) == amount }
+  claim if fails reason { reason == @true_reason(start, amount.micros(), pauses) }
 
-  if amount > 0s { return @count_forward(start, amount.micros()) }
-  if amount < 0s { return @count_back(start, -amount.micros()) }
+  if amount > 0s { return @count_forward(start, amount.micros(), pauses) }
+  if amount < 0s { return @count_back(start, -amount.micros(), pauses) }
   start
 }
 
@@ -248,7 +278,7 @@ pub fn Calendar.subtract(self, end: LocalMoment, amount: Duration) -> LocalMomen
 
   claim if amount == 0s { succeeds and result == end }
   claim if succeeds { @working_time(result, end) == amount }
-  claim if fails reason { reason == @true_reason(end, -amount.micros()) }
+  claim if fails reason { reason == @true_reason(end, -amount.micros(), []) }
 
   @add(end, -amount)
 }
@@ -258,7 +288,7 @@ pub fn Calendar.subtract(self, end: LocalMoment, amount: Duration) -> LocalMomen
 pub fn Calendar.deadline(self, start: LocalMoment, amount: Duration) -> Deadline fails Refusal {
   claim terminates
   claim succeeds == (@add(start, amount) returns _)
-  claim if fails reason { reason == @true_reason(start, amount.micros()) }
+  claim if fails reason { reason == @true_reason(start, amount.micros(), []) }
   claim if succeeds {
     result.due == @add(start, amount)
       and result.stretches == @open_stretches(min(start, result.due), max(start, result.due))
@@ -289,14 +319,20 @@ pub fn Calendar.open_stretches(self, from: LocalMoment, to: LocalMoment) -> List
   })
 }
 
-fn Calendar.count_forward(self, start: LocalMoment, micros: Micros) -> LocalMoment fails Refusal {
-  claim fails == (@open_micros(start, LocalMoment.latest()) < micros)
-  claim if fails reason { reason == @true_reason(start, micros) }
+fn Calendar.count_forward(self, start: LocalMoment, micros: Micros, pauses: [Pause]) -> LocalMoment
+    fails Refusal {
+  claim fails == (@running_micros(start, LocalMoment.latest(), pauses) < micros)
+  claim if fails reason { reason == @true_reason(start, micros, pauses) }
   claim if succeeds {
-    start < result and @open_micros(start, result) == micros and @timeline.has(result.tick - 1)
+    start < result
+      and @running_micros(start, result, pauses) == micros
+      and @timeline.has(result.tick - 1)
+      and not is_paused(pauses, result.tick - 1)
   }
 
-  last_used = @timeline.nth_open(@timeline.count_before(start.tick) + micros - 1)
+  stopped = paused_spans(pauses)
+  count = paused.count_before(@timeline, stopped, start.tick) + micros - 1
+  last_used = paused.nth_open(@timeline, stopped, count)
   if last_used is some(tick) and LocalTick.of(tick + 1) is some(due) {
     return LocalMoment.at_tick(due)
   }
@@ -307,19 +343,24 @@ fn Calendar.count_forward(self, start: LocalMoment, micros: Micros) -> LocalMome
   fail if has_enough { :out_of_range } else { :never_opens_again }
 }
 
-fn Calendar.count_back(self, end: LocalMoment, micros: Micros) -> LocalMoment fails Refusal {
-  claim fails == (@open_micros(LocalMoment.earliest(), end) < micros)
-  claim if fails reason { reason == @true_reason(end, -micros) }
+fn Calendar.count_back(self, end: LocalMoment, micros: Micros, pauses: [Pause]) -> LocalMoment
+    fails Refusal {
+  claim fails == (@running_micros(LocalMoment.earliest(), end, pauses) < micros)
+  claim if fails reason { reason == @true_reason(end, -micros, pauses) }
   claim if succeeds {
-    result < end and @open_micros(result, end) == micros and @is_open(result)
+    result < end
+      and @running_micros(result, end, pauses) == micros
+      and @is_open(result)
+      and not is_paused(pauses, result.tick)
   }
 
-  count = @timeline.count_before(end.tick) - micros
+  stopped = paused_spans(pauses)
+  count = paused.count_before(@timeline, stopped, end.tick) - micros
 
   // Counts start before the year 0, so the proof splits them at its first tick and at the answer.
   spec first = LocalMoment.earliest().tick
   proof @timeline.splits_at(0, end.tick, horizon)
-  if count >= 0 and @timeline.nth_open(count) is some(tick) {
+  if count >= 0 and paused.nth_open(@timeline, stopped, count) is some(tick) {
     proof @timeline.splits_at(0, end.tick, tick)
     proof @timeline.splits_at(0, first, tick)
     if LocalTick.of(tick) is some(start) { return LocalMoment.at_tick(start) }
