@@ -283,23 +283,33 @@ pub fn Calendar.subtract(self, end: LocalMoment, amount: Duration) -> LocalMomen
   @add(end, -amount)
 }
 
-// Returns what `add` does, along with the open stretches that it consumed. Listing them takes time
-// and memory for each one, so use `add` if only the moment matters.
-pub fn Calendar.deadline(self, start: LocalMoment, amount: Duration) -> Deadline fails Refusal {
+// Returns what `add` does, along with the open stretches that it consumed, which leave out paused
+// time. Listing them takes time and memory for each one, so use `add` if only the moment matters.
+pub fn Calendar.deadline(
+  self,
+  start: LocalMoment,
+  amount: Duration,
+  pauses: [Pause] = [],
+) -> Deadline fails Refusal {
   claim terminates
-  claim succeeds == (@add(start, amount) returns _)
-  claim if fails reason { reason == @true_reason(start, amount.micros(), []) }
+  claim succeeds == (@add(start, amount, pauses) returns _)
+  claim if fails reason { reason == @true_reason(start, amount.micros(), pauses) }
   claim if succeeds {
-    result.due == @add(start, amount)
-      and result.stretches == @open_stretches(min(start, result.due), max(start, result.due))
+    result.due == @add(start, amount, pauses)
+      and result.stretches
+        == @running_stretches(min(start, result.due), max(start, result.due), pauses)
+  }
+
+  claim if succeeds and pauses.is_empty() {
+    result.stretches == @open_stretches(min(start, result.due), max(start, result.due))
   }
 
   claim if succeeds {
     result.stretches.sum(stretch => stretch.length().micros()) == amount.micros().abs()
   }
 
-  due = @add(start, amount)
-  Deadline { due, stretches: @open_stretches(min(start, due), max(start, due)) }
+  due = @add(start, amount, pauses)
+  Deadline { due, stretches: @running_stretches(min(start, due), max(start, due), pauses) }
 }
 
 // Lists the open time from `from` up to `to`, earliest first. A stretch ends only where the
@@ -313,7 +323,25 @@ pub fn Calendar.open_stretches(self, from: LocalMoment, to: LocalMoment) -> List
 
   claim result.sum(stretch => stretch.length().micros()) == @open_micros(from, to)
 
-  @timeline.open_spans(from.tick, to.tick).map(span => Stretch {
+  @running_stretches(from, to, [])
+}
+
+// Lists the time in which a ticket's clock runs, which is the open time that's in no pause.
+fn Calendar.running_stretches(
+  self,
+  from: LocalMoment,
+  to: LocalMoment,
+  pauses: [Pause],
+) -> List<Stretch> {
+  claim every i in 1..result.size { result[i - 1].end < result[i].start }
+  claim every moment: LocalMoment {
+    (any stretch in result { stretch.start <= moment < stretch.end })
+      == (from <= moment < to and @is_open(moment) and not is_paused(pauses, moment.tick))
+  }
+
+  claim result.sum(stretch => stretch.length().micros()) == @running_micros(from, to, pauses)
+
+  paused.open_spans(@timeline, paused_spans(pauses), from.tick, to.tick).map(span => Stretch {
     start: LocalMoment.at_tick(span.start),
     end: LocalMoment.at_tick(span.end),
   })

@@ -1,7 +1,7 @@
 // A timeline's open time, less some paused spans. Making a timeline without them would copy every
 // era, so these functions ask the one that there is, a few times for each pause.
 
-import ./spans { Span, are_apart, covers }
+import ./spans { Span, are_apart, covers, total_length }
 import ./ticks { Tick, horizon }
 import ./timeline { Timeline }
 
@@ -46,4 +46,28 @@ pub fn nth_open(timeline: Timeline, pauses: [Span], count: Int) -> Tick? {
   }
 
   timeline.nth_open(pushed_back)
+}
+
+// Lists the time from `start` up to `end` that's open and not paused. What's inside a pause is
+// never listed, so a long one costs no more than a short one.
+pub fn open_spans(timeline: Timeline, pauses: [Span], start: Tick, end: Tick) -> List<Span> {
+  proved require are_apart(pauses)
+
+  claim terminates
+  claim are_apart(result) and every span in result { start <= span.start and span.end <= end }
+  claim every tick in start..end {
+    covers(result, tick) == (timeline.has(tick) and not covers(pauses, tick))
+  }
+
+  claim total_length(result) == open_ticks(timeline, pauses, start, end)
+
+  var open = List<Span>(), reached = start
+  for pause in pauses {
+    if pause.start >= end { break }
+    open.append(timeline.open_spans(reached, pause.start))
+    reached = max(reached, pause.end)
+  }
+
+  open.append(timeline.open_spans(reached, end))
+  open
 }

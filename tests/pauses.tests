@@ -1,7 +1,8 @@
 // Deadlines of tickets whose clock is stopped for a while. January 4, 2027 is a Monday.
 
 import worktime {
-  Calendar, HolidayList, HolidayRule, Hours, LocalMoment, Opening, Pause, Stretch, monday_to_friday,
+  Calendar, Deadline, HolidayList, HolidayRule, Hours, LocalMoment, Opening, Pause, Stretch,
+  monday_to_friday,
 }
 
 fn at(text: Str) -> LocalMoment { LocalMoment.parse(text) else panic("a mistyped moment") }
@@ -73,6 +74,7 @@ test "a pause can use up a calendar's last opening, or its first" {
   lunch = [on_monday("12:00", "13:00")]
   expect one_day.add(at("2027-01-04T09:00"), 7h, lunch) == at("2027-01-04T17:00")
   expect one_day.add(at("2027-01-04T09:00"), 8h, lunch) fails :never_opens_again
+  expect one_day.deadline(at("2027-01-04T09:00"), 8h, lunch) fails :never_opens_again
   expect one_day.add(at("2027-01-04T17:00"), -7h, lunch) == at("2027-01-04T09:00")
   expect one_day.add(at("2027-01-04T17:00"), -8h, lunch) fails :never_open_before
 }
@@ -114,4 +116,39 @@ test "a pause for all of time leaves an answer that's out of range" {
   amount = each(1us, Duration.from_seconds(Int.max_value()))
   expect Calendar.always_open().add(at("2027-01-04T09:00"), amount, all_time) fails :out_of_range
   expect Calendar.always_open().add(at("2027-01-04T09:00"), -amount, all_time) fails :out_of_range
+}
+
+test "a deadline's stretches leave out the paused time, whichever way it counts" {
+  pauses = [pause("2027-01-05T10:00", "2027-01-05T12:00")]
+  consumed = [
+    stretch("2027-01-04T15:30", "2027-01-04T17:00"),
+    stretch("2027-01-05T09:00", "2027-01-05T10:00"),
+    stretch("2027-01-05T12:00", "2027-01-05T17:00"),
+    stretch("2027-01-06T09:00", "2027-01-06T09:30"),
+  ]
+  expect office().deadline(at("2027-01-04T15:30"), 8h, pauses)
+    == Deadline { due: at("2027-01-06T09:30"), stretches: consumed }
+  expect office().deadline(at("2027-01-06T09:30"), -8h, pauses)
+    == Deadline { due: at("2027-01-04T15:30"), stretches: consumed }
+}
+
+test "a pause that counts for nothing doesn't cut a stretch in two" {
+  pauses = [on_monday("11:00", "11:00"), on_monday("14:00", "13:00")]
+  expect office().deadline(at("2027-01-04T09:00"), 8h, pauses).stretches
+    == [stretch("2027-01-04T09:00", "2027-01-04T17:00")]
+}
+
+test "pauses that touch, or lie across the start or past the deadline, leave no empty stretch" {
+  pauses = [
+    on_monday("15:00", "16:00"),
+    on_monday("13:00", "14:00"),
+    on_monday("12:00", "13:00"),
+    on_monday("10:00", "11:00"),
+    on_monday("09:00", "09:30"),
+  ]
+  expect office().deadline(at("2027-01-04T10:30"), 2h, pauses).stretches == [
+    stretch("2027-01-04T11:00", "2027-01-04T12:00"),
+    stretch("2027-01-04T14:00", "2027-01-04T15:00"),
+  ]
+  expect office().deadline(at("2027-01-04T10:30"), 0s, pauses).stretches.is_empty()
 }
