@@ -2,7 +2,9 @@
 // counts microseconds from the start of a World's three weeks, which hold all that isn't weekly.
 
 import time { Date, TimeOfDay }
-import worktime { Calendar, Hours, LocalMoment, Opening, Refusal, SpecialDay, Stretch, Weekday }
+import worktime {
+  Calendar, Hours, LocalMoment, Opening, Pause, Refusal, SpecialDay, Stretch, Weekday,
+}
 
 const hour = 3_600_000_000
 const day = 24 * hour
@@ -219,16 +221,25 @@ fn World.build(self, recipe: Recipe) -> Calendar {
   }
 }
 
-fn expect_same_deadline(calendar: Calendar, model: Model, start: Int, amount: Int) {
+// `subtract` takes no pauses, so it's only asked when there are none.
+fn expect_same_deadline(
+  calendar: Calendar,
+  model: Model,
+  start: Int,
+  amount: Int,
+  pauses: [Pause] = [],
+) {
   from = model.world.moment(start)
   answer = model.walk(start, amount)
   if answer is some(due) and model.world.is_in_range(due) {
-    expect calendar.add(from, amount * 1us) == model.world.moment(due)
-    expect calendar.subtract(from, -amount * 1us) == model.world.moment(due)
+    expect calendar.add(from, amount * 1us, pauses) == model.world.moment(due)
+    if pauses.is_empty() {
+      expect calendar.subtract(from, -amount * 1us) == model.world.moment(due)
+    }
 
     // An hour a week is done by then. A second a week would have too many stretches to walk.
     if (due - start).abs() <= 65 * week {
-      deadline = calendar.deadline(from, amount * 1us)
+      deadline = calendar.deadline(from, amount * 1us, pauses)
       expect deadline.due == model.world.moment(due)
       expect deadline.stretches == model.stretches(min(start, due), max(start, due))
     }
@@ -238,9 +249,9 @@ fn expect_same_deadline(calendar: Calendar, model: Model, start: Int, amount: In
 
   closed: Refusal = if amount > 0 { :never_opens_again } else { :never_open_before }
   reason: Refusal = if answer is none { closed } else { :out_of_range }
-  expect calendar.add(from, amount * 1us) fails reason
-  expect calendar.subtract(from, -amount * 1us) fails reason
-  expect calendar.deadline(from, amount * 1us) fails reason
+  expect calendar.add(from, amount * 1us, pauses) fails reason
+  if pauses.is_empty() { expect calendar.subtract(from, -amount * 1us) fails reason }
+  expect calendar.deadline(from, amount * 1us, pauses) fails reason
 }
 
 test "a calendar is open when the model is" (recipe: Recipe, first_day: FirstDay) {
@@ -306,6 +317,38 @@ test "so are those that just use up the three weeks, or the night after" (
       all_of_it = model.open_time(start, end) * (end - start).sign()
       for extra in -1..=1 {
         expect_same_deadline(calendar, model, start, all_of_it + extra)
+      }
+    }
+  }
+}
+
+// The model's clock runs when the calendar is open and no pause has begun without ending. The drawn
+// pauses may be empty or backwards, overlap, and lie on either side of the start.
+test "so are a paused ticket's, with its pauses in either order" (
+  recipe: Recipe,
+  first_day: FirstDay,
+  from: Time,
+  amount: Amount,
+  logged: List<(Time, Time)>,
+) {
+  for world in worlds(first_day) {
+    calendar = world.build(recipe)
+    model = world.model(:difference(recipe, :during(logged)))
+    pauses = logged.map(((start, end)) => Pause {
+      start: world.moment(world.at(start)),
+      end: world.moment(world.at(end)),
+    })
+
+    start = world.at(from)
+    micros = world.micros(amount.hours, amount.rest)
+    expect_same_deadline(calendar, model, start, micros, pauses)
+    expect_same_deadline(calendar, model, start, micros, pauses.reversed())
+
+    // These amounts run out just as a pause begins, or just use up the three weeks.
+    for end in logged.first_items(2).map(pair => world.at(pair.0)) + [0, 3 * week] {
+      all_of_it = model.open_time(start, end) * (end - start).sign()
+      for extra in -1..=1 {
+        expect_same_deadline(calendar, model, start, all_of_it + extra, pauses)
       }
     }
   }
