@@ -2,7 +2,7 @@
 
 import time { Date, TimeOfDay }
 import worktime {
-  Calendar, HolidayList, HolidayRule, Hours, LocalMoment, Opening, SpecialDay, Weekday,
+  Calendar, HolidayList, HolidayRule, Hours, LocalMoment, Opening, Pause, SpecialDay, Weekday,
   monday_to_friday,
 }
 
@@ -64,6 +64,18 @@ fn main() {
   timed("every date as a special day", () => {
     days = dates.reversed().map(date => SpecialDay { date, hours: [short_hours] })
     office.with_special_days(days).add(first, dates.size * 1h).date() == last.date()
+  })
+
+  timed("a pause on every date, given latest first", () => {
+    ten = TimeOfDay.from_ms_since_midnight(10h.ms())
+    pauses = dates.reversed().map(date => Pause {
+      start: LocalMoment.of(date, ten),
+      end: LocalMoment.of(date, ten.plus(1h)),
+    })
+
+    all_of_it = all_weeks * 4 * 7h
+    four_days.deadline(first, all_of_it, pauses).stretches.size == all_weeks * 4 * 2
+      and four_days.add(last, -all_of_it, pauses) == four_days.add(last, -all_weeks * 4 * 8h)
   })
 
   // Each Monday that's left takes a substitute, from a queue that grows for all ten thousand years.

@@ -2,12 +2,13 @@
 //
 // Each job is compared with a near deadline on a plain calendar, timed on the same machine.
 // Binary searches make a job a few times slower than that, and a walk makes it hundreds of times
-// slower. Making a calendar from twenty holiday rules is judged by the clock, as it has a limit.
+// slower. Making a calendar from twenty holiday rules, and a queue of paused tickets, are judged by
+// the clock, as each has a limit.
 
 import time { TimeOfDay }
 import worktime {
-  Calendar, HolidayList, HolidayRule, Hours, LocalMoment, Opening, Refusal, SpecialDay, Weekday,
-  monday_to_friday,
+  Calendar, HolidayList, HolidayRule, Hours, LocalMoment, Opening, Pause, Refusal, SpecialDay,
+  Weekday, monday_to_friday,
 }
 
 const max_slowdown = 40
@@ -17,6 +18,7 @@ const calls_per_round = 1000
 data WrongAnswer { job: Text }
 data TooSlow { job: Text, slowdown: Int }
 data TooSlowToMake { job: Text, took: Duration }
+data TooSlowForQueue { job: Text, took: Duration }
 
 // The fastest round counts, since other work on the machine can only add time.
 fn best_time(job: Str, is_right: fn(Duration) -> Bool fails Refusal) -> Duration {
@@ -81,6 +83,52 @@ fn made_from_twenty_rules(job: Str, usual: Calendar, weekend: [Weekday]) -> Cale
 
 fn at(text: Str) -> LocalMoment { LocalMoment.parse(text) else panic("a mistyped moment") }
 
+fn england() -> HolidayList {
+  HolidayList([
+    HolidayRule(:date(1, 1), :next_free_substitute),
+    HolidayRule(:easter, moved_by: -2),
+    HolidayRule(:easter, moved_by: 1),
+    HolidayRule(:nth(1, :monday, 5)),
+    HolidayRule(:last(:monday, 5)),
+    HolidayRule(:last(:monday, 8)),
+    HolidayRule(:date(12, 25), :next_free_substitute),
+    HolidayRule(:date(12, 26), :next_free_substitute),
+  ])
+}
+
+data Ticket { received: LocalMoment, pauses: List<Pause> }
+
+// Its three pauses are out of order. Each lasts an hour, and all come before eight hours are up.
+fn paused_ticket(desk: Calendar, received: LocalMoment) -> Ticket {
+  pauses = [5h, 1h, 3h].map(worked => Pause {
+    start: desk.add(received, worked),
+    end: desk.add(received, worked + 1h),
+  })
+
+  Ticket { received, pauses }
+}
+
+// The tickets come in `gap` apart, and are shuffled. The fastest of three tries counts.
+fn judge_queue(job: Str, desk: Calendar, gap: Duration) {
+  var queue = List<Ticket>()
+  for i in 0..100_000 {
+    received = at("2027-01-04 09:00").plus(i * 7919 % 100_000 * gap) else panic("too late")
+    queue.push(paused_ticket(desk, received))
+  }
+
+  expected = queue.map(ticket => desk.add(ticket.received, 11h))
+  var took = 1h
+  for _ in 0..3 {
+    started = Clock.monotonic()
+    due = queue.map(ticket => desk.add(ticket.received, 8h, ticket.pauses))
+    took = min(took, Clock.monotonic() - started)
+    if due != expected { fail WrongAnswer { job } }
+  }
+
+  Console.print("{took.ms()} ms for 100,000 tickets with three pauses each: {job}")
+  if took >= 1s { fail TooSlowForQueue { job, took } }
+}
+
 fn main() {
   first = LocalMoment.earliest()
   office = Calendar.weekly([Opening { days: monday_to_friday, hours: Hours.parse("09:00-17:00") }])
@@ -137,4 +185,14 @@ fn main() {
   judge("a stretch through 500,000 open weeks", usual_list, extra => {
     never_shut.deadline(first, 500_000 * 168h + extra).stretches.size == 1
   })
+
+  // Nor for passing the stretches and holidays inside a pause.
+  desk = office.with_holiday_rules(england())
+  long_pause = [Pause { start: first, end: at("9000-01-01 00:00") }]
+  judge("a stretch after a pause of 9,000 years", usual_list, extra => {
+    desk.deadline(first, 1h + extra, long_pause).stretches.size == 1
+  })
+
+  judge_queue("England, over a year", desk, 5m)
+  judge_queue("England, over 7,900 years", desk, 693h)
 }
