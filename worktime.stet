@@ -11,7 +11,7 @@ must not panic
 import time { Date }
 import ./core/endless
 import ./core/paused
-import ./core/spans { Span }
+import ./core/spans { Span, covers }
 import ./core/ticks { horizon }
 import ./core/timeline { Timeline }
 import ./core/week as weeks { Week }
@@ -361,12 +361,32 @@ fn Calendar.count_forward(self, start: LocalMoment, micros: Micros, pauses: [Pau
   stopped = paused_spans(pauses)
   count = paused.count_before(@timeline, stopped, start.tick) + micros - 1
   last_used = paused.nth_open(@timeline, stopped, count)
-  if last_used is some(tick) and LocalTick.of(tick + 1) is some(due) {
-    return LocalMoment.at_tick(due)
+
+  // Counts run past the year 9999, so the proof splits them at its last tick and at the answer.
+  spec last = LocalMoment.latest()
+  proof @counts_running(start, last, pauses, stopped)
+  proof paused.splits_at(@timeline, stopped, 0, start.tick, last.tick)
+  proof paused.splits_at(@timeline, stopped, 0, last.tick, horizon)
+  if last_used is some(tick) {
+    proof paused.splits_at(@timeline, stopped, 0, tick, tick + 1)
+    proof paused.splits_at(@timeline, stopped, 0, tick + 1, start.tick)
+    proof paused.splits_at(@timeline, stopped, 0, start.tick, tick + 1)
+    proof paused.splits_at(@timeline, stopped, 0, tick + 1, last.tick)
+    proof paused.splits_at(@timeline, stopped, 0, last.tick, tick)
+    if LocalTick.of(tick + 1) is some(due) {
+      proof @counts_running(start, LocalMoment.at_tick(due), pauses, stopped)
+      return LocalMoment.at_tick(due)
+    }
   }
 
-  proof @timeline.splits_at(0, start.tick, horizon)
-  proof endless.last_week_decides(@timeline, start.tick, micros)
+  prove paused.open_ticks(@timeline, stopped, last.tick, horizon)
+    == @timeline.open_ticks(last.tick, horizon)
+  proof @timeline.splits_at(start.tick, last.tick, horizon)
+  proof endless.last_week_decides(
+    @timeline,
+    start.tick,
+    micros + @paused_micros(start, last, pauses),
+  )
   has_enough = last_used is not none or @timeline.opens_in_last_week()
   fail if has_enough { :out_of_range } else { :never_opens_again }
 }
@@ -386,15 +406,40 @@ fn Calendar.count_back(self, end: LocalMoment, micros: Micros, pauses: [Pause]) 
   count = paused.count_before(@timeline, stopped, end.tick) - micros
 
   // Counts start before the year 0, so the proof splits them at its first tick and at the answer.
-  spec first = LocalMoment.earliest().tick
-  proof @timeline.splits_at(0, end.tick, horizon)
+  spec first = LocalMoment.earliest()
+  proof @counts_running(first, end, pauses, stopped)
+  proof paused.splits_at(@timeline, stopped, 0, first.tick, end.tick)
+  proof paused.splits_at(@timeline, stopped, 0, end.tick, horizon)
   if count >= 0 and paused.nth_open(@timeline, stopped, count) is some(tick) {
-    proof @timeline.splits_at(0, end.tick, tick)
-    proof @timeline.splits_at(0, first, tick)
-    if LocalTick.of(tick) is some(start) { return LocalMoment.at_tick(start) }
+    proof paused.splits_at(@timeline, stopped, 0, end.tick, tick)
+    proof paused.splits_at(@timeline, stopped, 0, tick, end.tick)
+    proof paused.splits_at(@timeline, stopped, 0, first.tick, tick)
+    proof paused.splits_at(@timeline, stopped, 0, tick, tick + 1)
+    proof paused.splits_at(@timeline, stopped, 0, tick + 1, first.tick)
+    if LocalTick.of(tick) is some(start) {
+      proof @counts_running(LocalMoment.at_tick(start), end, pauses, stopped)
+      return LocalMoment.at_tick(start)
+    }
   }
 
-  proof endless.first_week_decides(@timeline, end.tick, micros)
+  prove paused.open_ticks(@timeline, stopped, 0, first.tick) == @timeline.open_ticks(0, first.tick)
+  proof @timeline.splits_at(0, first.tick, end.tick)
+  proof endless.first_week_decides(@timeline, end.tick, micros + @paused_micros(first, end, pauses))
   has_enough = count >= 0 or @timeline.opens_in_first_week()
   fail if has_enough { :out_of_range } else { :never_open_before }
+}
+
+// The pauses as the caller gave them take away the same time as their merged spans.
+proof fn Calendar.counts_running(
+  self,
+  from: LocalMoment,
+  to: LocalMoment,
+  pauses: [Pause],
+  stopped: [Span],
+) {
+  require every tick: Int { covers(stopped, tick) == is_paused(pauses, tick) }
+
+  claim @running_micros(from, to, pauses)
+    == paused.open_ticks(@timeline, stopped, from.tick, to.tick)
+  claim @running_micros(from, to, pauses) <= @open_micros(from, to)
 }
