@@ -2,12 +2,15 @@
 
 import time { Date, DayNumber, TimeOfDay }
 import ./core/endless { EndlessMoment }
+import ./core/spans
 import ./core/ticks { day, week }
 import ./holiday_terms {
   are_in_order, are_placed, is_free, is_holiday, is_nearest_substitute, is_weekend_day,
 }
+import ./pause { is_paused, paused_spans }
 import ./worktime {
-  Calendar, HolidayList, HolidayRule, Hours, LocalMoment, Opening, SpecialDay, Stretch, Weekday,
+  Calendar, HolidayList, HolidayRule, Hours, LocalMoment, Opening, Pause, SpecialDay, Stretch,
+  Weekday,
 }
 
 // The cut may be anywhere, even outside the period.
@@ -113,6 +116,108 @@ pub proof fn adding_in_two_steps_gives_the_same_deadline(
   claim if calendar.add(start, first) returns middle and calendar.add(middle, second) returns due {
     calendar.add(start, first + second) == due
   }
+}
+
+// So with no pauses, what `add` claims is what it would of the calendar alone.
+pub proof fn with_no_pauses_all_open_time_counts(
+  calendar: Calendar,
+  from: LocalMoment,
+  to: LocalMoment,
+) {
+  claim calendar.running_micros(from, to, []) == calendar.open_micros(from, to)
+}
+
+pub proof fn a_paused_deadline_is_the_earliest_moment_with_enough_time(
+  calendar: Calendar,
+  start: LocalMoment,
+  amount: Duration,
+  pauses: [Pause],
+  other: LocalMoment,
+) {
+  require amount > 0s
+
+  claim if calendar.add(start, amount, pauses) returns due {
+    (calendar.running_micros(start, other, pauses) >= amount.micros()) == (other >= due)
+  }
+}
+
+pub proof fn counting_back_over_pauses_gives_the_latest_moment_with_enough_time(
+  calendar: Calendar,
+  end: LocalMoment,
+  amount: Duration,
+  pauses: [Pause],
+  other: LocalMoment,
+) {
+  require amount < 0s
+
+  claim if calendar.add(end, amount, pauses) returns start {
+    (calendar.running_micros(other, end, pauses) >= -amount.micros()) == (other <= start)
+  }
+}
+
+// Waiting for a customer never leaves the desk with less time, whatever is in the log.
+pub proof fn pauses_never_bring_a_deadline_forward(
+  calendar: Calendar,
+  start: LocalMoment,
+  amount: Duration,
+  pauses: [Pause],
+) {
+  require amount > 0s
+
+  claim if calendar.add(start, amount, pauses) returns due {
+    calendar.add(start, amount) returns unpaused and unpaused <= due
+  }
+
+  if calendar.add(start, amount, pauses) returns due {
+    prove calendar.running_micros(start, due, pauses) <= calendar.open_micros(start, due)
+    prove amount <= calendar.working_time(start, due)
+    a_moment_that_exists_is_found(calendar, start, due, amount)
+    a_deadline_is_the_earliest_moment_with_enough_time(calendar, start, amount, due)
+  }
+}
+
+pub proof fn a_deadline_consumes_all_the_open_time_but_its_pauses(
+  calendar: Calendar,
+  start: LocalMoment,
+  amount: Duration,
+  pauses: [Pause],
+  moment: LocalMoment,
+) {
+  claim if calendar.deadline(start, amount, pauses) returns deadline {
+    (any stretch in deadline.stretches { stretch.start <= moment < stretch.end })
+      == (min(start, deadline.due) <= moment < max(start, deadline.due)
+        and calendar.is_open(moment)
+        and not any logged in pauses { logged.start <= moment < logged.end })
+  }
+}
+
+// Two logs that differ only in their order, in repeats, or in pauses that don't end after they
+// start.
+pub proof fn order_repeats_and_empty_pauses_change_no_answer(
+  calendar: Calendar,
+  start: LocalMoment,
+  amount: Duration,
+  pauses: [Pause],
+  shuffled: [Pause],
+) {
+  require every logged in pauses { logged.end <= logged.start or shuffled.has(logged) }
+  require every logged in shuffled { logged.end <= logged.start or pauses.has(logged) }
+
+  claim if calendar.add(start, amount, pauses) returns due {
+    calendar.add(start, amount, shuffled) returns other and other == due
+  }
+
+  claim if calendar.deadline(start, amount, pauses) returns deadline {
+    calendar.deadline(start, amount, shuffled) returns other and other == deadline
+  }
+
+  // Where they refuse, `add` and `deadline` claim to give this reason.
+  claim calendar.true_reason(start, amount.micros(), pauses)
+    == calendar.true_reason(start, amount.micros(), shuffled)
+
+  prove every tick: Int { is_paused(pauses, tick) == is_paused(shuffled, tick) }
+
+  spans.same_ticks_make_the_same_list(paused_spans(pauses), paused_spans(shuffled))
 }
 
 // The next three laws speak only of std's dates and times of day, so they share no slip with the

@@ -57,3 +57,30 @@ pub fn merge(spans: [Span]) -> List<Span> {
 
   merged
 }
+
+// There's only one way to write a set of ticks as spans that are apart.
+pub proof fn same_ticks_make_the_same_list(one: [Span], another: [Span]) {
+  require are_apart(one), are_apart(another)
+  require every tick: Int { covers(one, tick) == covers(another, tick) }
+
+  claim identical(one, another)
+
+  prove every span in one { another.has(span) } by { is_in_both(span, one, another) }
+  prove every span in another { one.has(span) } by { is_in_both(span, another, one) }
+
+  same_members_sorted(one, another, (a, b) => a.start < b.start)
+}
+
+proof fn is_in_both(span: Span, one: [Span], another: [Span]) {
+  require are_apart(one), are_apart(another), one.has(span)
+  require every tick: Int { covers(one, tick) == covers(another, tick) }
+
+  claim another.has(span)
+
+  prove covers(one, span.start) and not covers(one, span.start - 1) and not covers(one, span.end)
+
+  if another.first_where(other => other.start <= span.start < other.end) is some(other) {
+    prove not covers(another, other.end) and not covers(one, other.end)
+    prove other.start == span.start and other.end == span.end
+  }
+}
