@@ -7,7 +7,7 @@ import ./core/ticks { day, week }
 import ./holiday_terms {
   are_in_order, are_placed, is_free, is_holiday, is_nearest_substitute, is_weekend_day,
 }
-import ./pause { is_paused, paused_spans }
+import ./pause { paused_spans }
 import ./worktime {
   Calendar, HolidayList, HolidayRule, Hours, LocalMoment, Opening, Pause, SpecialDay, Stretch,
   Weekday,
@@ -169,8 +169,6 @@ pub proof fn pauses_never_bring_a_deadline_forward(
   }
 
   if calendar.add(start, amount, pauses) returns due {
-    prove calendar.running_micros(start, due, pauses) <= calendar.open_micros(start, due)
-    prove amount <= calendar.working_time(start, due)
     a_moment_that_exists_is_found(calendar, start, due, amount)
     a_deadline_is_the_earliest_moment_with_enough_time(calendar, start, amount, due)
   }
@@ -214,8 +212,6 @@ pub proof fn order_repeats_and_empty_pauses_change_no_answer(
   // Where they refuse, `add` and `deadline` claim to give this reason.
   claim calendar.true_reason(start, amount.micros(), pauses)
     == calendar.true_reason(start, amount.micros(), shuffled)
-
-  prove every tick: Int { is_paused(pauses, tick) == is_paused(shuffled, tick) }
 
   spans.same_ticks_make_the_same_list(paused_spans(pauses), paused_spans(shuffled))
 }

@@ -368,11 +368,9 @@ fn Calendar.count_forward(self, start: LocalMoment, micros: Micros, pauses: [Pau
   proof paused.splits_at(@timeline, stopped, 0, start.tick, last.tick)
   proof paused.splits_at(@timeline, stopped, 0, last.tick, horizon)
   if last_used is some(tick) {
-    proof paused.splits_at(@timeline, stopped, 0, tick, tick + 1)
-    proof paused.splits_at(@timeline, stopped, 0, tick + 1, start.tick)
+    proof paused.counts_keep_order(@timeline, stopped, tick, start.tick)
+    proof paused.counts_keep_order(@timeline, stopped, tick, last.tick)
     proof paused.splits_at(@timeline, stopped, 0, start.tick, tick + 1)
-    proof paused.splits_at(@timeline, stopped, 0, tick + 1, last.tick)
-    proof paused.splits_at(@timeline, stopped, 0, last.tick, tick)
     if LocalTick.of(tick + 1) is some(due) {
       proof @counts_running(start, LocalMoment.at_tick(due), pauses, stopped)
       return LocalMoment.at_tick(due)
@@ -411,11 +409,9 @@ fn Calendar.count_back(self, end: LocalMoment, micros: Micros, pauses: [Pause]) 
   proof paused.splits_at(@timeline, stopped, 0, first.tick, end.tick)
   proof paused.splits_at(@timeline, stopped, 0, end.tick, horizon)
   if count >= 0 and paused.nth_open(@timeline, stopped, count) is some(tick) {
-    proof paused.splits_at(@timeline, stopped, 0, end.tick, tick)
+    proof paused.counts_keep_order(@timeline, stopped, tick, end.tick)
+    proof paused.counts_keep_order(@timeline, stopped, tick, first.tick)
     proof paused.splits_at(@timeline, stopped, 0, tick, end.tick)
-    proof paused.splits_at(@timeline, stopped, 0, first.tick, tick)
-    proof paused.splits_at(@timeline, stopped, 0, tick, tick + 1)
-    proof paused.splits_at(@timeline, stopped, 0, tick + 1, first.tick)
     if LocalTick.of(tick) is some(start) {
       proof @counts_running(LocalMoment.at_tick(start), end, pauses, stopped)
       return LocalMoment.at_tick(start)

@@ -68,7 +68,6 @@ pub fn nth_open(timeline: Timeline, pauses: [Span], count: Int) -> Tick? {
   var pushed_back = count
   spec var passed = 0
   for done, pause in pauses {
-    invariant passed == done
     invariant pushed_back == count + lost_before(timeline, pauses, gap_start(pauses, done))
     invariant pushed_back >= timeline.open_ticks(0, gap_start(pauses, done))
 
@@ -98,7 +97,6 @@ pub fn nth_open(timeline: Timeline, pauses: [Span], count: Int) -> Tick? {
     if found is some(tick) {
       timeline.splits_at(0, tick, tick + 1)
       timeline.splits_at(0, tick + 1, gap_start(pauses, passed))
-      timeline.splits_at(0, tick + 1, gap_end(pauses, passed))
       timeline.splits_at(0, gap_end(pauses, passed), tick)
       gap_loses_nothing(timeline, pauses, passed, gap_start(pauses, passed), tick)
     }
@@ -125,7 +123,6 @@ pub fn open_spans(timeline: Timeline, pauses: [Span], start: Tick, end: Tick) ->
   for done, pause in pauses {
     invariant passed == done and reached == max(start, gap_start(pauses, done))
     invariant lists_exactly(open, timeline, pauses, start, min(reached, end))
-    invariant every span in open { span.end < reached }
 
     if pause.start >= end { break }
     gap = timeline.open_spans(reached, pause.start)
@@ -165,6 +162,7 @@ spec fn lists_exactly(
     and total_length(spans) == open_ticks(timeline, pauses, start, end)
 }
 
+// An exact list stays so when the open spans of the next gap are put after it.
 proof fn adds_gap(
   open: [Span],
   gap: [Span],
@@ -189,12 +187,9 @@ proof fn adds_gap(
   claim if cut >= end { gap.is_empty() }
 
   gap_loses_nothing(timeline, pauses, index, cut, end)
-  splits_at(timeline, pauses, start, cut, end)
-  prove every tick: Int {
-    covers(open + gap, tick) == (covers(open, tick) or covers(gap, tick))
-  }
 }
 
+// It stays so through a pause too, with nothing added.
 proof fn adds_pause(
   open: [Span],
   timeline: Timeline,
@@ -209,9 +204,6 @@ proof fn adds_pause(
   claim if start <= cut <= end and pauses[index].start <= cut and end <= pauses[index].end {
     lists_exactly(open, timeline, pauses, start, end)
   }
-
-  pause_loses_all(timeline, pauses, index, cut, end)
-  splits_at(timeline, pauses, start, cut, end)
 }
 
 pub proof fn splits_at(timeline: Timeline, pauses: [Span], start: Int, cut: Int, end: Int) {
@@ -219,6 +211,18 @@ pub proof fn splits_at(timeline: Timeline, pauses: [Span], start: Int, cut: Int,
     open_ticks(timeline, pauses, start, end)
       == open_ticks(timeline, pauses, start, cut) + open_ticks(timeline, pauses, cut, end)
   }
+}
+
+// A tick that counts comes before another tick exactly when its count is lower.
+pub proof fn counts_keep_order(timeline: Timeline, pauses: [Span], tick: Int, other: Int) {
+  require tick >= 0, other >= 0, timeline.has(tick), not covers(pauses, tick)
+
+  claim (tick < other)
+    == (open_ticks(timeline, pauses, 0, tick) < open_ticks(timeline, pauses, 0, other))
+  claim open_ticks(timeline, pauses, 0, tick + 1) == open_ticks(timeline, pauses, 0, tick) + 1
+
+  splits_at(timeline, pauses, 0, tick + 1, other)
+  splits_at(timeline, pauses, 0, other, tick)
 }
 
 proof fn gap_loses_nothing(timeline: Timeline, pauses: [Span], index: Int, start: Int, end: Int) {
@@ -229,13 +233,6 @@ proof fn gap_loses_nothing(timeline: Timeline, pauses: [Span], index: Int, start
       and open_ticks(timeline, pauses, start, end) == timeline.open_ticks(start, end)
       and lost_before(timeline, pauses, end) == lost_before(timeline, pauses, start)
   }
-
-  if gap_start(pauses, index) <= start <= end <= gap_end(pauses, index) {
-    prove every tick in start..end { not covers(pauses, tick) }
-    prove open_ticks(timeline, pauses, start, end) == timeline.open_ticks(start, end)
-    splits_at(timeline, pauses, 0, start, end)
-    timeline.splits_at(0, start, end)
-  }
 }
 
 proof fn pause_loses_all(timeline: Timeline, pauses: [Span], index: Int, start: Int, end: Int) {
@@ -245,6 +242,4 @@ proof fn pause_loses_all(timeline: Timeline, pauses: [Span], index: Int, start: 
     open_ticks(timeline, pauses, start, end) == 0
       and open_ticks(timeline, pauses, 0, end) == open_ticks(timeline, pauses, 0, start)
   }
-
-  splits_at(timeline, pauses, 0, start, end)
 }

@@ -68,6 +68,7 @@ pub proof fn same_ticks_make_the_same_list(one: [Span], another: [Span]) {
   prove every span in one { another.has(span) } by { is_in_both(span, one, another) }
   prove every span in another { one.has(span) } by { is_in_both(span, another, one) }
 
+  // They have the same spans, and both are sorted.
   same_members_sorted(one, another, (a, b) => a.start < b.start)
 }
 
@@ -81,6 +82,5 @@ proof fn is_in_both(span: Span, one: [Span], another: [Span]) {
 
   if another.first_where(other => other.start <= span.start < other.end) is some(other) {
     prove not covers(another, other.end) and not covers(one, other.end)
-    prove other.start == span.start and other.end == span.end
   }
 }
