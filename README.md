@@ -33,7 +33,7 @@ Each call returns a new calendar, and any calendars can be combined.
 |-|-|
 | `Calendar.weekly(openings)` | In the same hours every week. |
 | `Calendar.always_open()`, `never_open()` | Always, or never. |
-| `Calendar.open_during(stretches)` | Only in those stretches. Subtract it to pause a ticket. Leave out a pause that doesn't end after it starts, since making that `Stretch` panics. |
+| `Calendar.open_during(stretches)` | Only in those stretches. Making a `Stretch` that doesn't end after it starts panics. |
 | `Calendar.open_from(moment)` | From then on. Use it to change or end weekly hours for good. |
 | `a.with_holidays(dates)` | As `a`, but closed on those dates, from midnight to midnight. |
 | `a.with_holiday_rules(list)` | As `a`, but closed on the list's holidays and substitutes, from midnight to midnight, and in its half days. |
@@ -110,40 +110,78 @@ The weekend is Saturday and Sunday, unless you write something like `HolidayList
 
 **A mistake** fails with an `InvalidHolidays` that says why: a day that no year has, a month, count, move or year out of range, a first year after the last, or a seven-day weekend. A half day with a substitute can't be written.
 
-**What it costs.** The calendar holds every holiday of all ten thousand years, which for England is 88,550 dates and about 6 MB. Deadlines find them by binary search, but each call that combines the calendar, or gives it more holidays or special days, goes through all of them and makes a result as large. On one machine, England's took about 15 ms to make, and 3 ms for each `union`, `intersection` or `difference`, where plain office hours take about 1 µs. So make it once, and remember that a pause costs that much for each ticket. If that's too slow and you know which years matter, use `with_holidays(list.dates(from, to))`, which has no half days and no holidays outside that period. Time and memory grow with the number of rules and the years that they hold in.
+**What it costs.** The calendar holds every holiday of all ten thousand years, which for England is 88,550 dates and about 6 MB. Deadlines find them by binary search, but each call that combines the calendar, or gives it more holidays or special days, goes through all of them and makes a result as large. On one machine, England's took about 15 ms to make, and 3 ms for each `union`, `intersection` or `difference`, where plain office hours take about 1 µs. So make it once, and give a ticket's pauses to `add` or `deadline`, which make no calendar. If combining is too slow and you know which years matter, use `with_holidays(list.dates(from, to))`, which has no half days and no holidays outside that period. Time and memory grow with the number of rules and the years that they hold in.
 
 ## Asking it
 | Call | What it returns |
 |-|-|
 | `is_open(moment)` | Whether it's open. |
 | `working_time(from, to)` | The open time between them, which is negative if `to` is earlier. |
-| `add(start, amount)` | The earliest moment by which that much working time has passed. Eight hours from 09:00 is 17:00, and not the next morning. |
+| `add(start, amount)`, `add(start, amount, pauses)` | The earliest moment by which that much working time has passed. Eight hours from 09:00 is 17:00, and not the next morning. |
 | `subtract(end, amount)` | The latest moment that leaves that much working time before `end`. |
-| `deadline(start, amount)` | What `add` does, with the open stretches that it consumed. |
+| `deadline(start, amount)`, `deadline(start, amount, pauses)` | What `add` does, with the open stretches that it consumed. |
 | `open_stretches(from, to)` | The open stretches in a period. |
 
 An amount of `0s` gives back the same moment, and a negative one counts the other way. If there's no such moment, the call fails with a `Refusal`: `:never_opens_again` if the calendar closes for good too soon, `:never_open_before` for the same when counting back, or `:out_of_range` if the calendar has the time but the answer is outside the years 0 to 9999.
 
 The first four calls skip whole weeks at once, and find holidays by binary search. The last two take time and memory for each stretch, however long the gaps between them. Making a calendar copies the one that it starts from, so pass many holidays in one call. It also keeps a whole week of hours for each different mix of who's away, so uniting hundreds of calendars that have their own holidays is slow if their hours don't overlap.
 
+## Pausing a ticket
+While a desk waits for its customer, the ticket's clock stops. Give `add` or `deadline` the pauses, straight from the ticket's log:
+
+```stet
+import local/worktime { Calendar, Hours, LocalMoment, Opening, Pause, monday_to_friday }
+
+fn at(text: Str) -> LocalMoment { LocalMoment.parse(text) else panic("not a moment") }
+
+fn main() {
+  office = Calendar.weekly([Opening { days: monday_to_friday, hours: Hours.parse("09:00-17:00") }])
+  received = at("2027-01-04T15:30")
+  pauses = [
+    Pause { start: at("2027-01-05T10:00"), end: at("2027-01-05T12:00") },
+    Pause { start: at("2027-01-05T14:00"), end: at("2027-01-05T14:00") },  // An instant reply.
+  ]
+
+  Console.print("due {office.add(received, 8h, pauses)}")
+  for stretch in office.deadline(received, 8h, pauses).stretches { Console.print("{stretch}") }
+}
+```
+```
+due 2027-01-06T09:30
+2027-01-04T15:30 to 2027-01-04T17:00
+2027-01-05T09:00 to 2027-01-05T10:00
+2027-01-05T12:00 to 2027-01-05T17:00
+2027-01-06T09:00 to 2027-01-06T09:30
+```
+
+The answer, its stretches and any refusal are those of a calendar that's closed during the pauses.
+- The working time in a pause pushes the deadline back, and closed hours in it add nothing. To count backwards, give a negative amount, and pauses move the answer earlier.
+- There can be any number of pauses, in any order. Time that's in several of them counts once.
+- Only paused time between the start and the deadline counts. A pause that begins just as the time runs out, or later, moves nothing.
+- A pause that doesn't end after it starts counts for nothing. A log can have those when the clocks go back.
+
+A call sorts its pauses, and makes a few binary searches for each.
+
 ## The clock
 A `LocalMoment` is what one local clock shows, to the microsecond. It has no time zone, and every day has 24 hours, so a shift across a change to summer time counts as the clock shows it. To get one from an instant, convert it with the `zone` package, as in `wall = my_zone.to_local(Clock.now())` and then `LocalMoment.of(wall.date, wall.time)`. Its `date()` and `time()` go the other way. Where the clocks change, a deadline can fall in the hour that's skipped or repeated, and a later instant can have an earlier reading.
 
 ## What's proved
-These hold for every calendar, moment and amount. The claims are in worktime.stet, local_moment.stet, holiday_rule.stet, holiday_list.stet and proved.stet.
+These hold for every calendar, moment, amount and list of pauses. A line that doesn't mention pauses is about calls without them. The claims are in worktime.stet, local_moment.stet, holiday_rule.stet, holiday_list.stet and proved.stet.
 - Working time is the count of open microseconds, and is exactly the sum of its parts, wherever the period is cut.
 - For a positive amount, `add` gives the earliest moment with enough working time, and `subtract` the latest. For a negative amount, each does what the other does for the positive one. For `0s`, both give back the same moment.
 - They refuse exactly when there's too little working time between the moment given and `latest()`, or `earliest()` when counting back. So a calendar that never opens again refuses to add any positive amount. Work that would end at the midnight after 9999-12-31 is refused too.
 - A refusal's reason is true. It's `:never_opens_again` or `:never_open_before` exactly when no moment would do, even on a clock with no first or last year, and otherwise it's `:out_of_range`. On that clock, weekly hours go on forever, and holidays, holiday rules, special days and stretches give nothing outside the years 0 to 9999, apart from a special night on the last date.
 - `deadline` gives the moment or the refusal that `add` does. All three always finish.
+- With pauses, the last four lines hold of `add` and `deadline` too, counting just the microseconds that are open and in no pause. A refusal is then `:out_of_range` exactly when, on that endless clock, the calendar has the amount on top of all that the pauses take away. With no pauses, all the open time counts.
+- The order of the pauses, a repeated pause, and one that doesn't end after it starts never change a due moment, its stretches or a refusal. For a positive amount, pauses never make a deadline earlier.
 - Each calendar in the first table is open exactly when the table says. Hours from `Hours.of` fall at their times on their weekday or special date, and a holiday closes just its date. That takes std's word for which date and weekday a day has.
 - A holiday rule falls on exactly the dates that its day, move and years describe, and a list has exactly the holidays, substitutes and half days described above. A rule or a list is refused exactly when it has one of those mistakes. Easter is a Sunday from 22 March to 25 April, but which one is only tested.
 - A calendar closed by rules loses exactly the listed dates and the closed part of its half days, and nothing else changes. A listing is in order, with each date once.
 - Whether a date is listed never depends on the rules' order, a repeated rule, or which period around it is listed.
 - A next-free substitute is never a weekend day, or another holiday or substitute of its list.
-- Stretches are in order, never touch, and cover exactly the open time in their period. A deadline's add up to the size of its amount.
+- Stretches are in order, never touch, and cover exactly the open time in their period, less any pauses. A deadline's add up to the size of its amount, with pauses or without.
 - A moment from `LocalMoment.of` gives back its date and time. `plus` and `since` are exact, and `plus` gives none only past `earliest()` or `latest()`.
-- No call into the package panics. Building a `Stretch` that doesn't end after it starts does, in the caller, where that's checked at run time.
+- No call into the package panics, whatever its pauses. Building a `Stretch` that doesn't end after it starts does, in the caller, where that's checked at run time.
 
 The proofs assume std's own claims, and that memory doesn't run out.
 
@@ -152,7 +190,7 @@ The proofs assume std's own claims, and that memory doesn't run out.
 - That `earliest()` and `latest()` are the very ends of the years 0 to 9999, what `monday_to_friday` and `Hours.all_day()` hold, and the `date()` and `time()` of a moment between two milliseconds.
 - Which Sunday is Easter, by comparing all ten thousand years with another formula. Also the defaults of a rule and a list, which reason a mistake is given, and how that prints.
 - What the examples above and the demo print. test/examples.sh runs them.
-- Speed. test/speed.stet asks for near and far deadlines, on calendars with up to 521,775 holidays, 302,400 stretches a week or twenty holiday rules. It also lists single stretches that come after, or last for, thousands of years. It fails if one takes over 40 times as long as a near deadline on plain office hours. On one machine, the slowest took about 5 times as long, and a plain `add` took under 0.2 µs. It also fails if making a calendar from twenty rules takes a second, which took about 50 ms.
-- The largest calendars. test/scale.stet checks their answers, and prints how long they take to make without judging that. Making all 3.65 million dates special days took up to 2 s and under 1 GB.
+- Speed. test/speed.stet asks for near and far deadlines, on calendars with up to 521,775 holidays, 302,400 stretches a week or twenty holiday rules. It also lists single stretches that come after, or last for, thousands of years, and one after a pause that long. It fails if one takes over 40 times as long as a near deadline on plain office hours. On one machine, the slowest took about 5 times as long, and a plain `add` took under 0.2 µs. It also fails if making a calendar from twenty rules takes a second, which took about 50 ms, or if the due moments of 100,000 tickets with three pauses each do on England's calendar. Those took about 90 ms for a year's tickets, and 150 ms when they were spread over 7,900 years.
+- The largest calendars. test/scale.stet checks their answers, and prints how long they take to make without judging that. Making all 3.65 million dates special days took up to 2 s and under 1 GB. It also asks for two deadlines with a pause on each of those dates, which took under 3 s.
 
-As a check on the claims themselves, tests/model.tests compares drawn calendars with a slow model, in whole hours and to the microsecond, at both ends of the years 0 to 9999 and in between. tests/holiday_model.tests does the same for drawn lists of holiday rules.
+As a check on the claims themselves, tests/model.tests compares drawn calendars and pauses with a slow model, in whole hours and to the microsecond, at both ends of the years 0 to 9999 and in between. tests/holiday_model.tests does the same for drawn lists of holiday rules.

@@ -61,3 +61,7 @@ readme_block 2 | expect 0 "$work/example"
 readme_block 3 > src/main.stet
 stet build src/main.stet --dev -o "$work/england"
 readme_block 4 | expect 0 "$work/england"
+
+readme_block 5 > src/main.stet
+stet build src/main.stet --dev -o "$work/paused"
+readme_block 6 | expect 0 "$work/paused"
