@@ -166,27 +166,34 @@ A call sorts its pauses, and makes a few binary searches for each.
 A `LocalMoment` is what one local clock shows, to the microsecond. It has no time zone, and every day has 24 hours, so a shift across a change to summer time counts as the clock shows it. To get one from an instant, convert it with the `zone` package, as in `wall = my_zone.to_local(Clock.now())` and then `LocalMoment.of(wall.date, wall.time)`. Its `date()` and `time()` go the other way. Where the clocks change, a deadline can fall in the hour that's skipped or repeated, and a later instant can have an earlier reading.
 
 ## What's proved
-These hold for every calendar, moment, amount and list of pauses. A line that doesn't mention pauses is about calls without them. The claims are in worktime.stet, local_moment.stet, holiday_rule.stet, holiday_list.stet and proved.stet.
-- Working time is the count of open microseconds, and is exactly the sum of its parts, wherever the period is cut.
-- For a positive amount, `add` gives the earliest moment with enough working time, and `subtract` the latest. For a negative amount, each does what the other does for the positive one. For `0s`, both give back the same moment.
-- They refuse exactly when there's too little working time between the moment given and `latest()`, or `earliest()` when counting back. So a calendar that never opens again refuses to add any positive amount. Work that would end at the midnight after 9999-12-31 is refused too.
-- A refusal's reason is true. It's `:never_opens_again` or `:never_open_before` exactly when no moment would do, even on a clock with no first or last year, and otherwise it's `:out_of_range`. On that clock, weekly hours go on forever, and holidays, holiday rules, special days and stretches give nothing outside the years 0 to 9999, apart from a special night on the last date.
-- `deadline` gives the moment or the refusal that `add` does. All three always finish.
-- With pauses, the last four lines hold of `add` and `deadline` too, counting just the microseconds that are open and in no pause. A refusal is then `:out_of_range` exactly when, on that endless clock, the calendar has the amount on top of all that the pauses take away. With no pauses, all the open time counts.
-- The order of the pauses, a repeated pause, and one that doesn't end after it starts never change a due moment, its stretches or a refusal. For a positive amount, pauses never make a deadline earlier.
-- Each calendar in the first table is open exactly when the table says. Hours from `Hours.of` fall at their times on their weekday or special date, and a holiday closes just its date. That takes std's word for which date and weekday a day has.
-- A holiday rule falls on exactly the dates that its day, move and years describe, and a list has exactly the holidays, substitutes and half days described above. A rule or a list is refused exactly when it has one of those mistakes. Easter is a Sunday from 22 March to 25 April, but which one is only tested.
-- A calendar closed by rules loses exactly the listed dates and the closed part of its half days, and nothing else changes. A listing is in order, with each date once.
-- Whether a date is listed never depends on the rules' order, a repeated rule, or which period around it is listed.
-- A next-free substitute is never a weekend day, or another holiday or substitute of its list.
-- Stretches are in order, never touch, and cover exactly the open time in their period, less any pauses. A deadline's add up to the size of its amount, with pauses or without.
-- A moment from `LocalMoment.of` gives back its date and time. `plus` and `since` are exact, and `plus` gives none only past `earliest()` or `latest()`.
-- No call into the package panics, whatever its pauses. Building a `Stretch` that doesn't end after it starts does, in the caller, where that's checked at run time.
+These hold for every calendar, moment, amount and list of pauses. They're about time as the local clock shows it, and they start from what `parse` returned, since reading text is only tested.
 
-The proofs assume std's own claims, and that memory doesn't run out.
+**Working time and deadlines.** For a call with pauses, working time here means the time that's open and in no pause. With no pauses, all the open time counts.
+- Working time is the count of open microseconds, and is exactly the sum of its parts, wherever the period is cut.
+- For a positive amount, `add` gives the earliest moment with enough working time, and `subtract` the latest. A negative amount counts the other way, and `0s` gives back the same moment.
+- They refuse exactly when there's too little working time between the moment given and `latest()`, or `earliest()` when counting back. So a calendar that never opens again refuses to add any positive amount. Work that would end at the midnight after 9999-12-31 is refused too.
+- A refusal's reason is true. It's `:out_of_range` if there would be enough working time on a clock with no first or last year, and otherwise it's `:never_opens_again` or `:never_open_before`. On that clock, weekly hours go on forever, but holidays, holiday rules, special days and stretches stop at the ends of the years 0 to 9999. Only a special night on the last date runs past them.
+- `deadline` gives the moment or the refusal that `add` does. `add`, `subtract` and `deadline` always finish.
+- Stretches are in order, never touch, and cover exactly the working time in their period. A deadline's stretches add up to its amount, whichever way it counts.
+- Reordering pauses, repeating one, or adding one that doesn't end after it starts never changes a due moment, its stretches or a refusal.
+- For a positive amount, pauses never make a deadline earlier.
+
+**Calendars and holidays.**
+- Each calendar is open exactly when the table under "Making a calendar" says. Hours fall at their times on their weekday or special date, and a holiday closes just its date.
+- A holiday rule falls on exactly the dates that its day, move and years describe. Easter is a Sunday from 22 March to 25 April, but which one is only tested.
+- A list has exactly the holidays, substitutes and half days described above. A next-free substitute is never a weekend day, or another holiday or substitute of its list.
+- A rule or a list is refused exactly when it has one of the mistakes named above.
+- A calendar closed by rules loses exactly the listed dates and the closed part of its half days, and nothing else changes.
+- `dates` lists in order, with each date once. Whether it lists a date never depends on the rules' order, a repeated rule, or which period around that date is asked for.
+
+**Moments and panics.**
+- A moment from `LocalMoment.of` gives back its date and time. `plus` and `since` are exact, and `plus` gives none only past `earliest()` or `latest()`.
+- No call into the package panics, whatever its pauses. But your own code panics if it builds a `Stretch` that doesn't end after it starts.
+
+The proofs assume that memory doesn't run out, and take Stet's standard library at its word, as for which date and weekday a day has. The claims are in worktime.stet, local_moment.stet, hours.stet, holiday_rule.stet, holiday_list.stet and proved.stet.
 
 ## What's only tested
-- Reading moments and hours, and printing moments, stretches and refusals. The proofs start from what `parse` returned.
+- Reading moments and hours, and printing moments, stretches and refusals.
 - That `earliest()` and `latest()` are the very ends of the years 0 to 9999, what `monday_to_friday` and `Hours.all_day()` hold, and the `date()` and `time()` of a moment between two milliseconds.
 - Which Sunday is Easter, by comparing all ten thousand years with another formula. Also the defaults of a rule and a list, which reason a mistake is given, and how that prints.
 - What the examples above and the demo print. test/examples.sh runs them.
