@@ -1,0 +1,92 @@
+// Checks the limits on the time and memory that it takes to make calendars, and their answers.
+
+import time { Date }
+import unix { Process }
+import worktime {
+  Calendar, HolidayList, HolidayRule, Hours, InvalidHours, LocalMoment, Opening, Refusal, Stretch,
+  monday_to_friday,
+}
+
+data WrongAnswer { job: Text }
+data TooSlow { job: Text, took: Duration }
+data TooLarge { job: Text, megabytes: Int }
+
+fn at(text: Str) -> LocalMoment { LocalMoment.parse(text) else panic("a mistyped moment") }
+
+fn during(start: LocalMoment, end: LocalMoment) -> Calendar {
+  Calendar.open_during([Stretch { start, end }])
+}
+
+fn days_into_2027(days: Int) -> Date { Date.of(2027, 1, 1)?.plus_days(days) else panic("too late") }
+
+fn england() -> HolidayList {
+  HolidayList([
+    HolidayRule(:date(1, 1), :next_free_substitute),
+    HolidayRule(:easter, moved_by: -2),
+    HolidayRule(:easter, moved_by: 1),
+    HolidayRule(:nth(1, :monday, 5)),
+    HolidayRule(:last(:monday, 5)),
+    HolidayRule(:last(:monday, 8)),
+    HolidayRule(:date(12, 25), :next_free_substitute),
+    HolidayRule(:date(12, 26), :next_free_substitute),
+  ])
+}
+
+// Other work on the machine can only add time, so a job that's too slow gets one more try.
+fn judge(job: Str, limit: Duration, is_right: fn() -> Bool fails Refusal | InvalidHours) {
+  var took = 1h
+  for _ in 0..2 {
+    started = Clock.monotonic()
+    if not is_right() { fail WrongAnswer { job } }
+    took = Clock.monotonic() - started
+    Console.print("{took.ms()} ms: {job}")
+    if took < limit { return }
+  }
+
+  fail TooSlow { job, took }
+}
+
+fn peak_megabytes() -> Int {
+  :ok(_, _, bytes) = Process.resource_usage() else panic("can't read the peak of memory")
+  bytes / 1_000_000
+}
+
+// This goes by the whole program's peak of memory, so it has to be the first job.
+fn judge_cut_calendar(office: Calendar) {
+  cut = office.with_holiday_rules(england())
+    .intersection(during(at("2027-01-01T00:00"), at("2030-01-01T00:00")))
+
+  // Everyone has 24 days of their own before December 2028, and the 27th of that month.
+  job = "200 calendars with 25 days of leave, made from three years of England's"
+  var staff = List<Calendar>()
+  for person in 0..200 {
+    var leave: List<Date> = [at("2028-12-27T00:00").date()]
+    for i in 0..24 { leave.push(days_into_2027(person + 20 * i)) }
+    staff.push(cut.with_holidays(leave))
+  }
+
+  megabytes = peak_megabytes()
+  Console.print("{megabytes} MB at the peak: {job}")
+  if megabytes >= 50 { fail TooLarge { job, megabytes } }
+  for calendar in staff {
+    if calendar.add(at("2028-12-22T15:30"), 8h) != at("2028-12-28T15:30") {
+      fail WrongAnswer { job }
+    }
+  }
+
+  saturday = during(at("2027-01-09T10:00"), at("2027-01-09T12:00"))
+  judge("1,000 unions with three years of England's calendar", 200ms, () => {
+    for _ in 0..1000 {
+      if cut.union(saturday).add(at("2027-01-08T17:00"), 2h) != at("2027-01-09T12:00") {
+        return false
+      }
+    }
+
+    true
+  })
+}
+
+fn main() {
+  office = Calendar.weekly([Opening { days: monday_to_friday, hours: Hours.parse("09:00-17:00") }])
+  judge_cut_calendar(office)
+}
