@@ -1,7 +1,7 @@
 # Notes
 
 ## Open questions
-- Should every pause push a deadline back by all of its working time? The ticket on pauses says "the working time in each pause". Read to the letter, that counts an hour twice if two pauses overlap or one is logged twice, and counts a pause that's before the start or after the deadline. The deadline would then be later than the moment at which enough working time has passed, against rule 2. So rule 2 is kept: paused time counts once, and only between the start and the deadline.
+None.
 
 ## Rules that must always hold
 1. Working time between two moments is the time that the calendar is open between them, so it's exactly the sum of its parts, wherever the period is cut.
@@ -18,7 +18,7 @@
 12. The order in which pauses are given never changes an answer.
 
 ## Other rules
-The owner has settled these eight, on which SPEC.md is silent.
+The owner has settled these, on which SPEC.md is silent.
 - A holiday or a special day is its date, from midnight to midnight, whichever shift those hours belong to. So with `22:00-06:00` every night, a special Tuesday of `22:00-02:00` ends Monday's shift at midnight, and leaves Tuesday's running until 06:00.
 - No working time at all has passed at once, so its deadline is the start, even on a calendar that never opens again.
 - Every day has 24 hours, and a calendar has no zone. A shift that spans a change to or from summer time counts as the clock shows it. A deadline can fall in the hour that's skipped, and an answer just after the clocks go back can have negative working time.
@@ -26,7 +26,10 @@ The owner has settled these eight, on which SPEC.md is silent.
 - If a calendar is still open as the year 9999 ends, and closes for good that night, the reason is `:out_of_range` if its last hours would be enough, and `:never_opens_again` if they wouldn't.
 - A pause that doesn't end after it starts counts for nothing, and never panics. A stretch still has to end after it starts, and building one that doesn't panics in the caller.
 - A `LocalMoment` can be written as JSON, but `Hours`, a `Stretch` and a `Deadline` can't. A caller keeps hours as the text that it parsed, and a stretch as two moments.
-- There's no limit on how long a calendar takes to make, apart from the one below for holiday rules.
+- Paused time counts once, and only between the start and the deadline.
+
+Making a calendar has these limits.
+- Holidays in years that have been cut away cost nothing. With England's calendar cut down to three years, 200 calendars with 25 days of leave each take under 50 MB, and 1,000 unions with a stretch take under 0.2 s.
 
 README.md says what holiday rules mean. It leaves out these:
 - Making a calendar from twenty rules takes under a second, and its deadlines are as quick as any.

@@ -76,9 +76,8 @@ pub fn Timeline.during(spans: [Span]) -> Timeline {
   Timeline { weeks, eras }
 }
 
-// A new era starts wherever one does in either timeline. Each pair of weeks is combined just once,
-// and equal results are kept once, so a holiday costs the same however detailed the weekly hours
-// are, and weeks don't pile up as a calendar is combined again and again.
+// A new era starts only where the hours change. Each pair of weeks is combined just once, and equal
+// results are kept once, so a holiday costs the same however detailed the weekly hours are.
 pub fn Timeline.combine(self, other: Timeline, operation: Operation) -> Timeline {
   claim terminates
   claim every tick in 0..horizon {
@@ -119,6 +118,7 @@ pub fn Timeline.combine(self, other: Timeline, operation: Operation) -> Timeline
     end = min(left.end, right.end)
     proof @follows_era(left_index)
     proof other.follows_era(right_index)
+    if eras.last() is some(last) and last.week == week { eras.pop() }
     add_era(edit eras, weeks, end, week)
     if left.end == end { left_index += 1 }
     if right.end == end { right_index += 1 }
