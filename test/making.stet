@@ -86,7 +86,32 @@ fn judge_cut_calendar(office: Calendar) {
   })
 }
 
+// Books the first 20 minutes of 40,000 open half hours, and cancels all but the first few at once.
+fn book_and_cancel(office: Calendar, kept: Int) -> Calendar {
+  var calendar = copy office
+  for i in 0..40_000 {
+    end = office.add(at("2027-01-04T09:00"), i * 30m + 20m)
+    booking = during(office.subtract(end, 20m), end)
+    calendar = calendar.difference(booking)
+    if i >= kept { calendar = calendar.union(booking) }
+  }
+
+  calendar
+}
+
+fn judge_bookings(office: Calendar) {
+  monday = at("2027-01-04T09:00")
+  judge("40,000 bookings, all cancelled", 2s, () => {
+    book_and_cancel(office, 0).add(monday, 8h) == at("2027-01-04T17:00")
+  })
+
+  judge("40,000 bookings, all cancelled but the first", 2s, () => {
+    book_and_cancel(office, 1).add(monday, 8h) == at("2027-01-05T09:20")
+  })
+}
+
 fn main() {
   office = Calendar.weekly([Opening { days: monday_to_friday, hours: Hours.parse("09:00-17:00") }])
   judge_cut_calendar(office)
+  judge_bookings(office)
 }
