@@ -55,3 +55,35 @@ test "time that's been cut away, or opened throughout, takes one era on each sid
     expect cut.eras.count(era => era.start >= kept.end) <= 1
   }
 }
+
+// Gives a period other hours, and later the first ones again. Those come either from the first
+// timeline or, as when a booking is cancelled, from bare spans that have no weekly hours.
+data Change { period: Period, hours: Recipe, is_undone_by_spans: Bool }
+
+fn Timeline.with_hours_in(self, span: Span, hours: Timeline) -> Timeline {
+  period = Timeline.during([span])
+  @combine(period, :difference).combine(hours.combine(period, :intersection), :union)
+}
+
+fn made_and_undone(first: Timeline, changes: [Change]) -> Timeline {
+  var timeline = copy first
+  for change in changes {
+    timeline = timeline.with_hours_in(change.period.span(), build(change.hours))
+  }
+
+  for change in changes {
+    span = change.period.span()
+    listed = Timeline.during(first.open_spans(span.start, span.end))
+    timeline = timeline.with_hours_in(span, if change.is_undone_by_spans { listed } else { first })
+  }
+
+  timeline
+}
+
+test "changes that are undone leave weekly hours stored just as they were" (
+  hours: List<(SlotInWeek, SlotInWeek)>,
+  changes: List<Change>,
+) {
+  first = build(:weekly(hours))
+  expect made_and_undone(first, changes) == first
+}
