@@ -29,6 +29,7 @@ The owner has settled these, on which SPEC.md is silent.
 - Paused time counts once, and only between the start and the deadline.
 
 Making a calendar has these limits.
+- A change that's undone leaves no cost behind. Booking and cancelling 40,000 stretches of office hours takes under two seconds.
 - Holidays in years that have been cut away cost nothing. With England's calendar cut down to three years, 200 calendars with 25 days of leave each take under 50 MB, and 1,000 unions with a stretch take under 0.2 s.
 
 README.md says what holiday rules mean. It leaves out these:

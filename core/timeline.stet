@@ -86,6 +86,7 @@ pub fn Timeline.combine(self, other: Timeline, operation: Operation) -> Timeline
 
   var weeks = List<Week>(), eras = List<Era>()
   var index_of_week = Map<Week, Size>(), combined = Map<(Size, Size), Size>()
+  var mismatches = Mismatches()
   var start: Tick = 0, left_index: Size = 0, right_index: Size = 0
   while start < horizon {
     decreases horizon - start
@@ -118,14 +119,30 @@ pub fn Timeline.combine(self, other: Timeline, operation: Operation) -> Timeline
     end = min(left.end, right.end)
     proof @follows_era(left_index)
     proof other.follows_era(right_index)
-    if eras.last() is some(last) and last.week == week { eras.pop() }
-    add_era(edit eras, weeks, end, week)
+
+    // Away from a change, two eras are as they were in this timeline, which couldn't join them.
+    is_as_before = end == left.end
+      and left_index > 0
+      and eras.last() is some(last)
+      and last.start == @eras[left_index - 1].start
+      and right.start <= last.start
+      and other.weeks[right.week].changes_nothing_in(operation)
+    if is_as_before {
+      add_era(edit eras, weeks, end, week)
+    } else {
+      join_era(edit eras, weeks, edit mismatches, end, week)
+    }
+
     if left.end == end { left_index += 1 }
     if right.end == end { right_index += 1 }
     start = end
   }
 
-  Timeline { weeks, eras }
+  if are_all_used(weeks, eras) {
+    Timeline { weeks, eras }
+  } else {
+    without_unused_weeks(eras, weeks)
+  }
 }
 
 pub fn Timeline.is_open(self, tick: Tick) -> Bool {
@@ -256,8 +273,80 @@ fn Timeline.era_index(self, tick: Tick) -> Size {
   @eras.partition_point(era => era.start <= tick) - 1
 }
 
+// For each pair of weeks that has been compared, the hours in which just one of them is open.
+type Mismatches = Map<(Size, Size), Week>
+
+// Whether two of the weeks have the same hours from `start` up to `end`, whatever they have at
+// other times. Only the first question about a pair takes longer if their hours are detailed.
+inline fn agree(
+  weeks: [Week],
+  edit mismatches: Mismatches,
+  pair: (Size, Size),
+  start: Tick,
+  end: Tick,
+) -> Bool {
+  if pair.0 == pair.1 { return true }
+
+  // Equal weeks are kept once, so these two differ at some time in every week.
+  if end - start >= ticks.week { return false }
+  one = weeks[pair.0]
+  another = weeks[pair.1]
+  if one.count_between(start, end) != another.count_between(start, end) { return false }
+  mismatch = mismatches.get_or_insert_by(pair, () => one.combine(another, :mismatch))
+  mismatch.count_between(start, end) == 0
+}
+
+// Adds time as `add_era` does, but makes one era of neighbors that one week describes. So when a
+// booking is cancelled, its 20 open minutes become part of the office's hours again.
+inline fn join_era(
+  edit eras: List<Era>,
+  weeks: [Week],
+  edit mismatches: Mismatches,
+  end: Tick,
+  week: Size,
+) {
+  if eras.last() is some(last) and agree(weeks, edit mismatches, (last.week, week), last.end, end) {
+    eras[eras.size - 1] = Era { ..last, end }
+    return
+  }
+
+  while eras.last() is some(last) {
+    // After a holiday the same hours go on, and they were compared with it when it was added.
+    if eras.size >= 2 and eras[eras.size - 2].week == week { break }
+    if not agree(weeks, edit mismatches, (last.week, week), last.start, last.end) { break }
+    eras.pop()
+  }
+
+  add_era(edit eras, weeks, end, week)
+}
+
+// Joining eras can leave weeks that none of them follows. Most often the first few show that it
+// hasn't.
+fn are_all_used(weeks: [Week], eras: [Era]) -> Bool {
+  var is_used = List.filled(weeks.size, false), unused: Int = weeks.size
+  for era in eras {
+    if not replace(edit is_used[era.week], true) { unused -= 1 }
+    if unused == 0 { return true }
+  }
+
+  false
+}
+
+fn without_unused_weeks(take eras: List<Era>, weeks: [Week]) -> Timeline {
+  var used = List<Week>(), new_index = List<Size?>.filled(weeks.size, none)
+  for edit era in eras {
+    era.week = new_index[era.week] else {
+      new_index[era.week] = used.size
+      used.push(weeks[era.week])
+      used.size - 1
+    }
+  }
+
+  Timeline { weeks: used, eras }
+}
+
 // Adds an era that runs from where the others end.
-fn add_era(edit eras: List<Era>, weeks: [Week], end: Tick, week: Size) {
+inline fn add_era(edit eras: List<Era>, weeks: [Week], end: Tick, week: Size) {
   proved require are_sound(eras, weeks) and end_of(eras) < end and week < weeks.size
 
   claim are_sound(eras, weeks) and end_of(eras) == end
@@ -292,8 +381,8 @@ proof fn Timeline.follows_era(self, index: Size) {
   }
 }
 
-fn Era.count_before(self, tick: Tick, week: Week) -> Int {
-  @open_before + week.count_before(tick) - week.count_before(@start)
+inline fn Era.count_before(self, tick: Tick, week: Week) -> Int {
+  @open_before + week.count_between(@start, tick)
 }
 
 proof fn Timeline.counts_within_era(self, index: Size, tick: Tick) {

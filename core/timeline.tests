@@ -87,3 +87,24 @@ test "changes that are undone leave weekly hours stored just as they were" (
   first = build(:weekly(hours))
   expect made_and_undone(first, changes) == first
 }
+
+test "no era is left whose hours a neighbor's week describes too" (
+  recipe: Recipe,
+  changes: List<Change>,
+) {
+  timeline = made_and_undone(build(recipe), changes)
+  for i in 1..timeline.eras.size {
+    pair = [timeline.eras[i - 1], timeline.eras[i]]
+    for era in pair {
+      var differs = false
+      for tick in era.start..min(era.end, era.start + ticks.week) by quarter {
+        if timeline.weeks[pair[0].week].is_open(tick)
+            != timeline.weeks[pair[1].week].is_open(tick) {
+          differs = true
+        }
+      }
+
+      expect differs
+    }
+  }
+}

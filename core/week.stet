@@ -74,6 +74,11 @@ pub fn Week.steady_until(self, tick: Tick) -> Tick {
   week_start + if span.start <= place { span.end } else { span.start }
 }
 
+// Whether any week stays the same when it's combined with this one, as the second of the two.
+pub fn Week.changes_nothing_in(self, operation: Operation) -> Bool {
+  @total() == if operation == :intersection { week } else { 0 }
+}
+
 pub fn Week.combine(self, other: Week, operation: Operation) -> Week {
   claim result.is_combination(self, other, operation)
 
@@ -101,6 +106,15 @@ pub fn Week.count_before(self, tick: Tick) -> Tick {
   claim result <= tick
 
   tick / week * @total() + @count_in_first_week(tick % week)
+}
+
+// Counts the open ticks from `start` up to `end`.
+pub inline fn Week.count_between(self, start: Tick, end: Tick) -> Int {
+  claim result == @count_before(end) - @count_before(start)
+
+  // Every holiday follows the closed week, so that's worth a shortcut.
+  if @open.is_empty() { return 0 }
+  @count_before(end) - @count_before(start)
 }
 
 // Finds the open tick that has `count` open ticks before it. Whole weeks are skipped by one
