@@ -1,6 +1,6 @@
 // Checks the limits on the time and memory that it takes to make calendars, and their answers.
 
-import time { Date }
+import time { Date, TimeOfDay }
 import unix { Process }
 import worktime {
   Calendar, HolidayList, HolidayRule, Hours, InvalidHours, LocalMoment, Opening, Refusal, Stretch,
@@ -110,8 +110,29 @@ fn judge_bookings(office: Calendar) {
   })
 }
 
+// Each person has four minutes of every weekday to themselves, and about 75 days of leave.
+fn rota_member(person: Int) -> Calendar {
+  opens = TimeOfDay.from_ms_since_midnight((person * 5m).ms())
+  var leave = List<Date>()
+  for day in 0..=1095 {
+    if (day * day + person * day + 7 * person) % 1097 < 75 { leave.push(days_into_2027(day)) }
+  }
+
+  Calendar.weekly([Opening { days: monday_to_friday, hours: Hours.of(opens, opens.plus(4m)) }])
+    .with_holidays(leave)
+}
+
+fn judge_rota() {
+  judge("uniting 280 people one by one", 10s, () => {
+    var rota = Calendar.never_open()
+    for person in 0..280 { rota = rota.union(rota_member(person)) }
+    rota.add(at("2027-01-04T09:00"), 8h) == at("2027-01-04T20:14")
+  })
+}
+
 fn main() {
   office = Calendar.weekly([Opening { days: monday_to_friday, hours: Hours.parse("09:00-17:00") }])
   judge_cut_calendar(office)
   judge_bookings(office)
+  judge_rota()
 }
