@@ -1,5 +1,6 @@
 // Checks the limits on the time and memory that it takes to make calendars, and their answers.
 
+import random
 import time { Date, TimeOfDay }
 import unix { Process }
 import worktime {
@@ -130,9 +131,52 @@ fn judge_rota() {
   })
 }
 
+// People with slots that don't overlap, in a drawn order, with drawn lengths and drawn leave.
+fn drawn_rota(seed: u64, size: Size) -> List<Calendar> {
+  var rng = random.new(seed), people = List<Calendar>()
+  for person in 0..size {
+    opens = TimeOfDay.from_ms_since_midnight((person * 5m).ms())
+    hours = Hours.of(opens, opens.plus((1 + rng.below(4)) * 1m))
+    leave = List.filled_by(75, _ => days_into_2027(rng.below(1096)))
+    people.push(
+      Calendar.weekly([Opening { days: copy monday_to_friday, hours }]).with_holidays(leave)
+    )
+  }
+
+  rng.shuffle(edit people)
+  people
+}
+
+fn three_years(calendar: Calendar) -> Duration {
+  calendar.working_time(at("2027-01-01T00:00"), at("2030-01-01T00:00"))
+}
+
+// Half as many people are a quarter of the work, whichever way they're combined.
+fn judge_drawn_rotas() {
+  always = Calendar.always_open()
+  for seed, way in ["union", "union, the other way round", "intersection", "difference"] {
+    people = drawn_rota(u64(seed), 140)
+    judge("combining 140 drawn people by {way}", 10s / 4, () => {
+      var covered = Calendar.never_open(), gaps = copy always
+      for person in people {
+        match way {
+          "union" => covered = covered.union(person)
+          "intersection" => gaps = gaps.intersection(always.difference(person))
+          "difference" => gaps = gaps.difference(person)
+          else => covered = person.union(covered)
+        }
+      }
+
+      three_years(covered.union(always.difference(gaps))).micros()
+        == people.sum(person => three_years(person).micros())
+    })
+  }
+}
+
 fn main() {
   office = Calendar.weekly([Opening { days: monday_to_friday, hours: Hours.parse("09:00-17:00") }])
   judge_cut_calendar(office)
   judge_bookings(office)
+  judge_drawn_rotas()
   judge_rota()
 }
