@@ -31,6 +31,7 @@ The owner has settled these, on which SPEC.md is silent.
 Making a calendar has these limits.
 - A change that's undone leaves no cost behind. Booking and cancelling 40,000 stretches of office hours takes under two seconds.
 - Holidays in years that have been cut away cost nothing. With England's calendar cut down to three years, 200 calendars with 25 days of leave each take under 50 MB, and 1,000 unions with a stretch take under 0.2 s.
+- Uniting 280 people one by one takes under ten seconds, where each has a weekday slot of their own and about 75 days of leave over three years.
 
 README.md says what holiday rules mean. It leaves out these:
 - Making a calendar from twenty rules takes under a second, and its deadlines are as quick as any.

@@ -85,7 +85,7 @@ pub fn Timeline.combine(self, other: Timeline, operation: Operation) -> Timeline
   }
 
   var weeks = List<Week>(), eras = List<Era>()
-  var index_of_week = Map<Week, Size>(), combined = Map<(Size, Size), Size>()
+  var by_fingerprint = Map<Int, Size>(), combined = Map<(Size, Size), Size>()
   var mismatches = Mismatches()
   var start: Tick = 0, left_index: Size = 0, right_index: Size = 0
   while start < horizon {
@@ -93,7 +93,7 @@ pub fn Timeline.combine(self, other: Timeline, operation: Operation) -> Timeline
     invariant are_sound(eras, weeks) and end_of(eras) == start
     invariant start == horizon
       or @is_in_era(start, left_index) and other.is_in_era(start, right_index)
-    invariant every hours, index in index_of_week { index < weeks.size and weeks[index] == hours }
+    invariant every _, index in by_fingerprint { index < weeks.size }
     invariant every pair, index in combined {
       pair.0 < @weeks.size
         and pair.1 < other.weeks.size
@@ -110,7 +110,8 @@ pub fn Timeline.combine(self, other: Timeline, operation: Operation) -> Timeline
     pair = (left.week, right.week)
     week = combined.get(pair) else {
       hours = @weeks[left.week].combine(other.weeks[right.week], operation)
-      index = copy index_of_week.get_or_insert(hours, weeks.size)
+      alike = copy by_fingerprint.get_or_insert(hours.fingerprint(), weeks.size)
+      index = if alike < weeks.size and weeks[alike] == hours { alike } else { weeks.size }
       if index == weeks.size { weeks.push(hours) }
       combined[pair] = index
       index
@@ -332,12 +333,12 @@ fn are_all_used(weeks: [Week], eras: [Era]) -> Bool {
   false
 }
 
-fn without_unused_weeks(take eras: List<Era>, weeks: [Week]) -> Timeline {
+fn without_unused_weeks(take eras: List<Era>, take weeks: List<Week>) -> Timeline {
   var used = List<Week>(), new_index = List<Size?>.filled(weeks.size, none)
   for edit era in eras {
     era.week = new_index[era.week] else {
       new_index[era.week] = used.size
-      used.push(weeks[era.week])
+      used.push(replace(edit weeks[era.week], Week.never_open()))
       used.size - 1
     }
   }

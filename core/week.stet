@@ -28,7 +28,16 @@ pub fn Week.new(spans: [Span]) -> Week {
 
   open = merge(spans)
   prove every span in open { covers(open, span.end - 1) }
+  Week.with_totals(open)
+}
+
+fn Week.with_totals(take open: List<Span>) -> Week {
+  proved require are_apart(open) and every span in open { span.end <= week }
+
+  claim result.open == open
+
   var totals: List<Tick> = [0]
+  totals.reserve(open.size)
   for done, span in open {
     invariant totals.size == done + 1 and totals[0] == 0
     invariant every i in 0..done { totals[i + 1] == totals[i] + open[i].end - open[i].start }
@@ -69,9 +78,17 @@ pub fn Week.steady_until(self, tick: Tick) -> Tick {
   if @open.is_empty() or @open[0] == (Span { start: 0, end: week }) { return horizon }
 
   place = tick % week
-  week_start = tick - place
-  span = @open.get(@first_ending_after(place)) else return week_start + week
-  week_start + if span.start <= place { span.end } else { span.start }
+  tick - place + @run_from(place, @first_ending_after(place)).end
+}
+
+// Equal weeks have the same fingerprint, and others seldom do. Unlike a week, it's cheap as a key.
+pub fn Week.fingerprint(self) -> Int {
+  var mixed = 0
+  for span in @open {
+    mixed = mixed *% 1_000_003 +% (span.start *% 1_000_000_007 +% span.end)
+  }
+
+  mixed
 }
 
 // Whether any week stays the same when it's combined with this one, as the second of the two.
@@ -79,26 +96,51 @@ pub fn Week.changes_nothing_in(self, operation: Operation) -> Bool {
   @total() == if operation == :intersection { week } else { 0 }
 }
 
+// Goes through both weeks' spans once, with no search or sort. Uniting a rota does this for each
+// person and each different mix of who's away, so it's where nearly all of that time goes.
 pub fn Week.combine(self, other: Week, operation: Operation) -> Week {
   claim result.is_combination(self, other, operation)
 
-  var open = List<Span>(), start: Tick = 0
+  var open = List<Span>(), start: Tick = 0, left_index: Size = 0, right_index: Size = 0
+  open.reserve(@open.size + other.open.size)
   while start < week {
     decreases week - start
     invariant start <= week and are_apart(open) and every span in open { span.end <= start }
+    invariant @is_first_ending_after(start, left_index)
+    invariant other.is_first_ending_after(start, right_index)
     invariant every place in 0..start {
-      covers(open, place) == operation.is_open(@has(place), other.has(place))
+      covers(open, place) == operation.is_open(covers(@open, place), covers(other.open, place))
     }
 
-    end = min(week, min(@steady_until(start), other.steady_until(start)))
-    if operation.is_open(@is_open(start), other.is_open(start)) {
-      append(edit open, Span { start, end })
-    }
-
+    left = @run_from(start, left_index)
+    right = other.run_from(start, right_index)
+    end = min(left.end, right.end)
+    if operation.is_open(left.is_open, right.is_open) { append(edit open, Span { start, end }) }
+    if left.is_open and left.end == end { left_index += 1 }
+    if right.is_open and right.end == end { right_index += 1 }
     start = end
   }
 
-  Week.new(open)
+  Week.with_totals(open)
+}
+
+// Time in the first week that's all open or all closed.
+data Run { is_open: Bool, end: Tick }
+
+fn Week.run_from(self, place: Tick, index: Size) -> Run {
+  proved require place < week and @is_first_ending_after(place, index)
+
+  claim place < result.end <= week
+  claim every later in place..result.end { covers(@open, later) == result.is_open }
+  claim every later in place..result.end { @is_first_ending_after(later, index) }
+  claim @is_first_ending_after(result.end, if result.is_open { index + 1 } else { index })
+
+  span = @open.get(index) else return Run { is_open: false, end: week }
+  if span.start <= place {
+    Run { is_open: true, end: span.end }
+  } else {
+    Run { is_open: false, end: span.start }
+  }
 }
 
 // Counts the open ticks before `tick`. Whole weeks are counted by one multiplication.
@@ -151,9 +193,12 @@ fn Week.count_in_first_week(self, place: Tick) -> Tick {
   @totals[index] + max(place - span.start, 0)
 }
 
+spec fn Week.is_first_ending_after(self, place: Int, index: Int) -> Bool {
+  0 <= index <= @open.size and every i, span in @open { (span.end <= place) == (i < index) }
+}
+
 fn Week.first_ending_after(self, place: Tick) -> Size {
-  claim result <= @open.size
-  claim every i, span in @open { (span.end <= place) == (i < result) }
+  claim @is_first_ending_after(place, result)
 
   @open.partition_point(span => span.end <= place)
 }
