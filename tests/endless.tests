@@ -1,0 +1,59 @@
+// Stretches and pauses with no end or no beginning. January 4, 2027 is a Monday.
+
+import worktime { Calendar, Hours, LocalMoment, Opening, Pause, Stretch, monday_to_friday }
+
+fn at(text: Str) -> LocalMoment { LocalMoment.parse(text) else panic("a mistyped moment") }
+
+fn monday(time: Str) -> LocalMoment { at("2027-01-04T{time}") }
+
+fn during(start: LocalMoment, end: LocalMoment) -> Calendar {
+  Calendar.open_during([Stretch { start, end }])
+}
+
+fn office() -> Calendar {
+  Calendar.weekly([Opening { days: monday_to_friday, hours: Hours.parse("09:00-17:00") }])
+}
+
+test "a ticket that's on hold is told that the calendar never opens again" {
+  on_hold = [Pause { start: monday("10:00"), end: at("9999-12-31T23:59:59.999999") }]
+  expect office().add(monday("09:00"), 1h, on_hold) == monday("10:00")
+  expect office().add(monday("09:00"), 8h, on_hold) fails :never_opens_again
+}
+
+test "so is a desk that's shut by a stretch that ends at the latest moment" {
+  shut = during(monday("09:00"), LocalMoment.latest())
+  expect office().difference(shut).add(monday("09:00"), 8h) fails :never_opens_again
+  expect Calendar.always_open().difference(shut).add(monday("09:00"), 1us) fails :never_opens_again
+  expect not Calendar.always_open().difference(shut).is_open(LocalMoment.latest())
+}
+
+test "a stretch or a pause from the earliest moment has no beginning" {
+  desk = office().difference(during(at("0000-01-01T00:00"), monday("09:00")))
+  expect desk.subtract(monday("10:00"), 1h) == monday("09:00")
+  expect desk.subtract(monday("10:00"), 8h) fails :never_open_before
+
+  pauses = [Pause { start: LocalMoment.earliest(), end: monday("09:00") }]
+  expect office().add(monday("10:00"), -1h, pauses) == monday("09:00")
+  expect office().add(monday("10:00"), -8h, pauses) fails :never_open_before
+}
+
+test "nor has a calendar that's open from then" {
+  always = Calendar.open_from(LocalMoment.earliest())
+  expect always.subtract(LocalMoment.earliest(), 1us) fails :out_of_range
+  expect office().difference(always).subtract(monday("10:00"), 1us) fails :never_open_before
+}
+
+test "work that can be done after the year 9999 is out of range" {
+  nearly = [Pause { start: monday("10:00"), end: at("9999-12-31T23:59:59.999998") }]
+  expect office().add(monday("09:00"), 8h, nearly) fails :out_of_range
+  expect office().add(at("9999-12-31T16:00"), 2h) fails :out_of_range
+
+  last_day = at("9999-12-31T00:00")
+  expect during(last_day, LocalMoment.latest()).add(last_day, 48h) fails :out_of_range
+}
+
+test "an empty pause counts for nothing, even at the earliest or the latest moment" {
+  moment = each(LocalMoment.earliest(), LocalMoment.latest())
+  pauses = [Pause { start: moment, end: moment }]
+  expect office().add(monday("09:00"), each(1, -1) * 100_000_000h, pauses) fails :out_of_range
+}
