@@ -422,12 +422,23 @@ pub proof fn weekly_hours_repeat_forever(
 
 pub proof fn always_and_never_have_no_end(start: LocalMoment, far: EndlessMoment) {
   claim Calendar.always_open().has(far.tick) and not Calendar.never_open().has(far.tick)
-  claim Calendar.open_from(start).has(far.tick) == (far.tick >= start.tick)
+  claim Calendar.open_from(start).has(far.tick)
+    == (far.tick >= start.tick or start == LocalMoment.earliest())
 }
 
-pub proof fn stretches_never_come_back(stretches: [Stretch], far: EndlessMoment) {
+pub proof fn only_a_stretch_to_an_end_of_the_clock_goes_past_it(stretches: [Stretch], far: EndlessMoment) {
   claim Calendar.open_during(stretches).has(far.tick)
-    == any stretch in stretches { stretch.start.tick <= far.tick < stretch.end.tick }
+    == any stretch in stretches {
+      (stretch.start.tick <= far.tick or stretch.start == LocalMoment.earliest())
+        and (far.tick < stretch.end.tick or stretch.end == LocalMoment.latest())
+    }
+}
+
+pub proof fn a_stretch_with_no_end_is_open_from_its_start(stretch: Stretch, far: EndlessMoment) {
+  require stretch.end == LocalMoment.latest()
+
+  claim Calendar.open_during([stretch]).has(far.tick)
+    == Calendar.open_from(stretch.start).has(far.tick)
 }
 
 pub proof fn calendars_combine_forever(a: Calendar, b: Calendar, far: EndlessMoment) {

@@ -18,7 +18,8 @@ type FirstDay = Int where 0 <= it <= all_days - 21
 type PartOfHour = Int where 0 <= it < hour
 
 // Whole hours are drawn apart from the rest, so that times are often equal or nearly so.
-data Time { hours: Int where 0 <= it < 504, rest: PartOfHour = 0 }
+// Hour 504 stands for the very last microsecond of the three weeks, and hour -1 for the first.
+data Time { hours: Int where -1 <= it <= 504, rest: PartOfHour = 0 }
 data Amount { hours: Int where -60 <= it <= 60, rest: PartOfHour = 0 }
 data ClockTime { hours: Int where 0 <= it < 24, ms: Int where 0 <= it < 3_600_000 }
 
@@ -53,7 +54,22 @@ fn World.micros(self, hours: Int, rest: Int) -> Int {
   hours * hour + if @has_whole_hours { 0 } else { rest }
 }
 
-fn World.at(self, when: Time) -> Int { @micros(when.hours, when.rest) }
+fn World.at(self, when: Time) -> Int {
+  match when.hours {
+    -1 => 0
+    504 => 3 * week - 1
+    else => @micros(when.hours, when.rest)
+  }
+}
+
+// What starts at the earliest moment has no beginning, and what ends at the latest has no end.
+fn World.has_begun(self, start: Time, now: Int) -> Bool {
+  now >= @at(start) or not @is_in_range(@at(start) - 1)
+}
+
+fn World.has_ended(self, end: Time, now: Int) -> Bool {
+  now >= @at(end) and @is_in_range(@at(end) + 1)
+}
 
 // When a shift opens and closes, counted from the midnight before it.
 fn World.bounds(self, shift: Shift) -> (Int, Int) {
@@ -80,8 +96,10 @@ fn World.is_open(self, recipe: Recipe, now: Int) -> Bool {
     :weekly(shifts) => shifts.any(((weekday, shift)) => {
       [today - 1, today].any(on => @is_in(shift, on, now) and @weekday(on) == weekday)
     })
-    :during(pairs) => pairs.any(((start, end)) => @at(start) <= now < @at(end))
-    :from(start) => now >= @at(start)
+    :during(pairs) => pairs.any(((start, end)) => {
+      @at(start) < @at(end) and @has_begun(start, now) and not @has_ended(end, now)
+    })
+    :from(start) => @has_begun(start, now)
     :holidays(usual, days) => @is_open(usual, now) and not days.any(on => on == today)
     :special(usual, days) => {
       if days.any(((on, shifts)) => shifts.any(shift => @is_in(shift, on, now))) { return true }
