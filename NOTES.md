@@ -16,6 +16,7 @@ None.
 10. A next-free substitute is a day off of its own: never a weekend day, or another holiday or substitute of its list.
 11. With no pauses, every answer is the calendar's own, as it was before there were pauses.
 12. The order in which pauses are given never changes an answer.
+13. A stretch that ends at the latest moment makes the same calendar as one that's open from its start.
 
 ## Other rules
 The owner has settled these, on which SPEC.md is silent.
@@ -26,6 +27,8 @@ The owner has settled these, on which SPEC.md is silent.
 - If a calendar is still open as the year 9999 ends, and closes for good that night, the reason is `:out_of_range` if its last hours would be enough, and `:never_opens_again` if they wouldn't.
 - A pause that doesn't end after it starts counts for nothing, and never panics. A stretch still has to end after it starts, and building one that doesn't panics in the caller.
 - A `LocalMoment` can be written as JSON, but `Hours`, a `Stretch` and a `Deadline` can't. A caller keeps hours as the text that it parsed, and a stretch as two moments.
+- Substitutes go by their own list alone, so two lists can put theirs on the same day.
+- A half day goes by its date, and leaves the hours after midnight open.
 - Paused time counts once, and only between the start and the deadline.
 
 Making a calendar has these limits.

@@ -1,7 +1,7 @@
 // Moments on the local clock.
 
 import time { Date, TimeOfDay }
-import ./core/ticks { day, week }
+import ./core/ticks { Tick, day, horizon, week }
 
 // January 1 of the year 0 is a Saturday. The ticks start a whole week before that week does.
 const first_tick = 12 * day
@@ -23,6 +23,16 @@ pub fn LocalMoment.earliest() -> LocalMoment { LocalMoment { tick: first_tick } 
 
 // The last microsecond of the year 9999.
 pub fn LocalMoment.latest() -> LocalMoment { LocalMoment { tick: last_tick } }
+
+// What starts at the earliest moment has no beginning.
+internal fn LocalMoment.as_start(self) -> Tick {
+  if @tick == first_tick { 0 } else { @tick }
+}
+
+// What ends at the latest moment has no end, and so takes in that moment too.
+internal fn LocalMoment.as_end(self) -> Tick {
+  if @tick == last_tick { horizon } else { @tick }
+}
 
 pub fn LocalMoment.of(date: Date, time_of_day: TimeOfDay) -> LocalMoment {
   claim result.as_utc() == date.at(time_of_day)

@@ -426,12 +426,14 @@ pub proof fn always_and_never_have_no_end(start: LocalMoment, far: EndlessMoment
     == (far.tick >= start.tick or start == LocalMoment.earliest())
 }
 
-pub proof fn only_a_stretch_to_an_end_of_the_clock_goes_past_it(stretches: [Stretch], far: EndlessMoment) {
-  claim Calendar.open_during(stretches).has(far.tick)
-    == any stretch in stretches {
-      (stretch.start.tick <= far.tick or stretch.start == LocalMoment.earliest())
-        and (far.tick < stretch.end.tick or stretch.end == LocalMoment.latest())
-    }
+pub proof fn only_a_stretch_to_an_end_of_the_clock_goes_past_it(
+  stretches: [Stretch],
+  far: EndlessMoment,
+) {
+  claim Calendar.open_during(stretches).has(far.tick) == any stretch in stretches {
+    (stretch.start.tick <= far.tick or stretch.start == LocalMoment.earliest())
+      and (far.tick < stretch.end.tick or stretch.end == LocalMoment.latest())
+  }
 }
 
 pub proof fn a_stretch_with_no_end_is_open_from_its_start(stretch: Stretch, far: EndlessMoment) {
@@ -439,6 +441,25 @@ pub proof fn a_stretch_with_no_end_is_open_from_its_start(stretch: Stretch, far:
 
   claim Calendar.open_during([stretch]).has(far.tick)
     == Calendar.open_from(stretch.start).has(far.tick)
+}
+
+// Nobody whose ticket is on hold is left to think that they mistyped its amount.
+pub proof fn a_ticket_on_hold_is_never_out_of_range(
+  calendar: Calendar,
+  start: LocalMoment,
+  micros: Int,
+  pauses: [Pause],
+  logged: Pause,
+) {
+  require pauses.has(logged) and logged.start < logged.end
+
+  claim if micros > 0 and logged.end == LocalMoment.latest() {
+    calendar.true_reason(start, micros, pauses) == :never_opens_again
+  }
+
+  claim if micros < 0 and logged.start == LocalMoment.earliest() {
+    calendar.true_reason(start, micros, pauses) == :never_open_before
+  }
 }
 
 pub proof fn calendars_combine_forever(a: Calendar, b: Calendar, far: EndlessMoment) {

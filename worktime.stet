@@ -19,7 +19,7 @@ import ./holiday_list
 import ./holiday_rule
 import ./hours
 import ./local_moment { LocalTick }
-import ./pause { is_paused, paused_spans }
+import ./pause { has_no_beginning, has_no_end, is_paused, paused_spans }
 
 pub type LocalMoment = local_moment.LocalMoment
 pub type Weekday = hours.Weekday
@@ -95,7 +95,7 @@ internal spec fn Calendar.has(self, tick: Int) -> Bool { endless.is_open(@timeli
 
 // What the reasons mean in the claims, for a count of `micros` from `start` that was refused. They
 // ask whether the calendar has that much open time on a clock with no first or last year, on top of
-// all that the pauses take away.
+// all that the pauses take away. A pause with no end, or no beginning, leaves it none out there.
 pub spec fn Calendar.true_reason(
   self,
   start: LocalMoment,
@@ -104,14 +104,14 @@ pub spec fn Calendar.true_reason(
 ) -> Refusal {
   if micros > 0 {
     needed = micros + @paused_micros(start, LocalMoment.latest(), pauses)
-    if endless.has_enough_after(@timeline, start.tick, needed) {
+    if not has_no_end(pauses) and endless.has_enough_after(@timeline, start.tick, needed) {
       :out_of_range
     } else {
       :never_opens_again
     }
   } else {
     needed = -micros + @paused_micros(LocalMoment.earliest(), start, pauses)
-    if endless.has_enough_before(@timeline, start.tick, needed) {
+    if not has_no_beginning(pauses) and endless.has_enough_before(@timeline, start.tick, needed) {
       :out_of_range
     } else {
       :never_open_before
@@ -143,22 +143,26 @@ pub fn Calendar.never_open() -> Calendar {
 }
 
 // Makes a calendar that's open only in these stretches, which may overlap and come in any order.
-// Combine it with another for what whole dates can't say, such as a shift that's cut short.
+// Combine it with another for what whole dates can't say, such as a shift that's cut short. A
+// stretch that ends at the latest moment has no end, and one from the earliest has no beginning.
 pub fn Calendar.open_during(stretches: [Stretch]) -> Calendar {
   claim every moment: LocalMoment {
-    result.is_open(moment) == any stretch in stretches { stretch.start <= moment < stretch.end }
+    result.is_open(moment) == any stretch in stretches {
+      stretch.start <= moment and (moment < stretch.end or stretch.end == LocalMoment.latest())
+    }
   }
 
-  open = stretches.map(stretch => Span { start: stretch.start.tick, end: stretch.end.tick })
+  open =
+    stretches.map(stretch => Span { start: stretch.start.as_start(), end: stretch.end.as_end() })
   Calendar { timeline: Timeline.during(open) }
 }
 
 // Makes a calendar that opens at `start` and never closes. Combine it with another to change or end
-// that one's hours for good. A stretch can't do that, since the old hours come back after it.
+// that one's hours for good. From the earliest moment, it has no beginning either.
 pub fn Calendar.open_from(start: LocalMoment) -> Calendar {
   claim every moment: LocalMoment { result.is_open(moment) == (moment >= start) }
 
-  Calendar { timeline: Timeline.during([Span { start: start.tick, end: horizon }]) }
+  Calendar { timeline: Timeline.during([Span { start: start.as_start(), end: horizon }]) }
 }
 
 // Closes each of these dates from midnight to midnight.
@@ -377,6 +381,7 @@ fn Calendar.count_forward(self, start: LocalMoment, micros: Micros, pauses: [Pau
     }
   }
 
+  if has_no_end(pauses) { fail :never_opens_again }
   prove paused.open_ticks(@timeline, stopped, last.tick, horizon)
     == @timeline.open_ticks(last.tick, horizon)
   proof @timeline.splits_at(start.tick, last.tick, horizon)
@@ -418,6 +423,7 @@ fn Calendar.count_back(self, end: LocalMoment, micros: Micros, pauses: [Pause]) 
     }
   }
 
+  if has_no_beginning(pauses) { fail :never_open_before }
   prove paused.open_ticks(@timeline, stopped, 0, first.tick) == @timeline.open_ticks(0, first.tick)
   proof @timeline.splits_at(0, first.tick, end.tick)
   proof endless.first_week_decides(@timeline, end.tick, micros + @paused_micros(first, end, pauses))

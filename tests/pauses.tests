@@ -111,11 +111,13 @@ test "one pause can push a deadline into the next" {
   expect office().add(at("2027-01-04T15:00"), -2h, pauses) == at("2027-01-04T09:30")
 }
 
-test "a pause for all of time leaves an answer that's out of range" {
+test "a pause for all of time has neither an end nor a beginning" {
   all_time = [Pause { start: LocalMoment.earliest(), end: LocalMoment.latest() }]
   amount = each(1us, Duration.from_seconds(Int.max_value()))
-  expect Calendar.always_open().add(at("2027-01-04T09:00"), amount, all_time) fails :out_of_range
-  expect Calendar.always_open().add(at("2027-01-04T09:00"), -amount, all_time) fails :out_of_range
+  expect Calendar.always_open()
+    .add(at("2027-01-04T09:00"), amount, all_time) fails :never_opens_again
+  expect Calendar.always_open()
+    .add(at("2027-01-04T09:00"), -amount, all_time) fails :never_open_before
 }
 
 test "a deadline's stretches leave out the paused time, whichever way it counts" {
