@@ -222,3 +222,17 @@ pub proof fn Week.count_never_falls(self, earlier: Tick, later: Tick) {
     @counts_one_tick(later - 1)
   }
 }
+
+pub proof fn Week.is_closed_if_none_counted(self, start: Tick, end: Tick) {
+  claim if @count_before(start) == @count_before(end) {
+    every tick in start..end { not @has(tick) }
+  }
+
+  if @count_before(start) == @count_before(end) {
+    prove every tick in start..end { not @has(tick) } by {
+      @count_never_falls(start, tick)
+      @counts_one_tick(tick)
+      @count_never_falls(tick + 1, end)
+    }
+  }
+}
