@@ -145,6 +145,17 @@ test "substitutes go by the list alone, and not by the calendar" {
   expect desk.add(at("2027-12-24 17:00"), 1h) == at("2027-12-28 10:00")
 }
 
+test "two lists can put their substitutes on the same day" {
+  christmas = next_free(12, 25)
+  boxing_day = next_free(12, 26)
+  apart = office()
+    .with_holiday_rules(HolidayList([christmas]))
+    .with_holiday_rules(HolidayList([boxing_day]))
+  together = office().with_holiday_rules(HolidayList([christmas, boxing_day]))
+  expect apart.add(at("2027-12-24T16:00"), 2h) == at("2027-12-28T10:00")
+  expect together.add(at("2027-12-24T16:00"), 2h) == at("2027-12-29T10:00")
+}
+
 test "next-free substitutes can queue for years" {
   rules = List.filled_by(366, days => {
     HolidayRule(:date(1, 1), :next_free_substitute, days, first_year: 2028, last_year: 2028)
