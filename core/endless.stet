@@ -80,13 +80,6 @@ proof fn counts_agree(timeline: Timeline, start: Int, end: Int) {
   claim open_ticks(timeline, start, end) == timeline.open_ticks(start, end)
 }
 
-proof fn splits_at(timeline: Timeline, start: Int, cut: Int, end: Int) {
-  claim if start <= cut <= end {
-    open_ticks(timeline, start, end)
-      == open_ticks(timeline, start, cut) + open_ticks(timeline, cut, end)
-  }
-}
-
 proof fn grows(timeline: Timeline, earlier: Int, start: Int, end: Int, later: Int) {
   require earlier <= start <= end <= later
 
@@ -129,8 +122,6 @@ proof fn stays_closed_after(timeline: Timeline, start: Int, end: Int) {
   require start <= horizon and every tick in horizon - week..horizon { not timeline.has(tick) }
 
   claim open_ticks(timeline, start, end) <= open_ticks(timeline, start, horizon)
-
-  splits_at(timeline, start, horizon, end)
 }
 
 proof fn stays_closed_before(timeline: Timeline, start: Int, end: Int) {

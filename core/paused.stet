@@ -221,7 +221,6 @@ pub proof fn counts_keep_order(timeline: Timeline, pauses: [Span], tick: Int, ot
     == (open_ticks(timeline, pauses, 0, tick) < open_ticks(timeline, pauses, 0, other))
   claim open_ticks(timeline, pauses, 0, tick + 1) == open_ticks(timeline, pauses, 0, tick) + 1
 
-  splits_at(timeline, pauses, 0, tick + 1, other)
   splits_at(timeline, pauses, 0, other, tick)
 }
 

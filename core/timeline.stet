@@ -93,7 +93,6 @@ pub fn Timeline.combine(self, other: Timeline, operation: Operation) -> Timeline
     invariant are_sound(eras, weeks) and end_of(eras) == start
     invariant start == horizon
       or @is_in_era(start, left_index) and other.is_in_era(start, right_index)
-    invariant every _, index in by_fingerprint { index < weeks.size }
     invariant every pair, index in combined {
       pair.0 < @weeks.size
         and pair.1 < other.weeks.size
@@ -345,7 +344,6 @@ inline fn join_era(
 
   while eras.last() is some(last) {
     decreases eras.size
-    invariant are_sound(eras, weeks) and are_mismatches(mismatches, weeks)
     invariant end_of(eras) <= end_of(old eras)
     invariant every tick in 0..end_of(old eras) {
       open_in(old eras, weeks, tick)

@@ -106,6 +106,8 @@ pub fn Week.combine(self, other: Week, operation: Operation) -> Week {
   while start < week {
     decreases week - start
     invariant start <= week and are_apart(open) and every span in open { span.end <= start }
+
+    // Each index is what a search for `start` would give, which is why none is needed.
     invariant @is_first_ending_after(start, left_index)
     invariant other.is_first_ending_after(start, right_index)
     invariant every place in 0..start {
