@@ -134,9 +134,9 @@ The weekend is Saturday and Sunday, unless you write something like `HolidayList
 | `deadline(start, amount)`, `deadline(start, amount, pauses)` | What `add` does, with the open stretches that it consumed. |
 | `open_stretches(from, to)` | The open stretches in a period. |
 
-An amount of `0s` gives back the same moment, and a negative one counts the other way. If there's no such moment, the call fails with a `Refusal`: `:never_opens_again` if the calendar closes for good too soon, `:never_open_before` for the same when counting back, or `:out_of_range` if the calendar has the time but the answer is outside the years 0 to 9999.
+An amount of `0s` gives back the same moment, even on a calendar that never opens again, and a negative one counts the other way. If there's no such moment, the call fails with a `Refusal`: `:never_opens_again` if the calendar closes for good too soon, `:never_open_before` for the same when counting back, or `:out_of_range` if the calendar has the time but the answer is outside the years 0 to 9999.
 
-Holidays and their rules stop with the years 0 to 9999, while weekly hours go on. So a desk whose holidays close all of its remaining hours would open again in the year 10000, and is refused as `:out_of_range`. One that's open only on holidays is refused as `:never_opens_again` once they run out. The same goes for counting back. To shut a desk for good, take away `open_from`, or a stretch that ends at `latest()`.
+Holidays and their rules stop with the years 0 to 9999, while weekly hours go on. So a desk whose holidays close all of its remaining hours would open again in the year 10000, and is refused as `:out_of_range`. One that's open only on holidays is refused as `:never_opens_again` once they run out. The same goes for counting back. If a calendar is still open as the year 9999 ends, and closes for good that night, the reason is `:out_of_range` if its last hours would be enough, and `:never_opens_again` if they wouldn't. To shut a desk for good, take away `open_from`, or a stretch that ends at `latest()`.
 
 The first four calls skip whole weeks at once, and find holidays by binary search. The last two take time and memory for each stretch, however long the gaps between them. Making a calendar copies the one that it starts from, so pass many holidays in one call. A change that's been undone, such as a cancelled booking, is dropped and costs nothing more. The exception is a period that was closed from one lasting change to the next, such as all the time between two holidays, and then reopened by stretches or special days: it's kept as those. Reopen it by `union` with the earlier calendar to avoid that.
 
@@ -180,7 +180,7 @@ The answer, its stretches and any refusal are those of a calendar that's closed 
 A call sorts its pauses, and makes a few binary searches for each.
 
 ## The clock
-A `LocalMoment` is what one local clock shows, to the microsecond. It has no time zone, and every day has 24 hours, so a shift across a change to summer time counts as the clock shows it. To get one from an instant, convert it with the `zone` package, as in `wall = my_zone.to_local(Clock.now())` and then `LocalMoment.of(wall.date, wall.time)`. Its `date()` and `time()` go the other way. Where the clocks change, a deadline can fall in the hour that's skipped or repeated, and a later instant can have an earlier reading.
+A `LocalMoment` is what one local clock shows, to the microsecond. It has no time zone, and every day has 24 hours, so a shift across a change to summer time counts as the clock shows it. To get one from an instant, convert it with the `zone` package, as in `wall = my_zone.to_local(Clock.now())` and then `LocalMoment.of(wall.date, wall.time)`. Its `date()` and `time()` go the other way. Where the clocks change, a deadline can fall in the hour that's skipped or repeated, and a later instant can have an earlier reading, which makes the working time up to it negative.
 
 ## What's proved
 These hold for every calendar, moment, amount and list of pauses. They're about time as the local clock shows it, and they start from what `parse` returned, since reading text is only tested.
@@ -216,7 +216,7 @@ The proofs assume that memory doesn't run out, and take Stet's standard library 
 - Which Sunday is Easter, by comparing all ten thousand years with another formula. Also the defaults of a rule and a list, which reason a mistake is given, and how that prints.
 - What the examples above and the demo print. test/examples.sh runs them.
 - Speed. test/speed.stet asks for near and far deadlines, on calendars with up to 521,775 holidays, 302,400 stretches a week or twenty holiday rules. It also lists single stretches that come after, or last for, thousands of years, and one after a pause that long. It fails if one takes over 40 times as long as a near deadline on plain office hours. On one machine, the slowest took about 5 times as long, and a plain `add` took under 0.2 µs. It also fails if making a calendar from twenty rules takes a second, which took about 50 ms, or if the due moments of 100,000 tickets with three pauses each do on England's calendar. Those took about 90 ms for a year's tickets, and 150 ms when they were spread over 7,900 years.
-- What it costs to make a calendar. test/making.stet fails if 40,000 cancelled bookings take two seconds, 200 calendars made from three years of England's take 50 MB, 1,000 unions with that take 0.2 s, or uniting 280 people takes ten seconds. core/timeline.tests checks for drawn calendars that time that's cut away, and undone changes to weekly hours, leave nothing behind.
+- What it costs to make a calendar. test/making.stet fails if 40,000 cancelled bookings take two seconds, 200 calendars with 25 days of leave each, made from three years of England's, take 50 MB, 1,000 unions of that with a stretch take 0.2 s, or uniting 280 people one by one takes ten seconds, where each has a weekday slot of their own and about 75 days of leave over three years. core/timeline.tests checks for drawn calendars that time that's cut away, and undone changes to weekly hours, leave nothing behind.
 - The largest calendars. test/scale.stet checks their answers, and prints how long they take to make without judging that. Making all 3.65 million dates special days took up to 2 s and under 1 GB. It also asks for two deadlines with a pause on each of those dates, which took under 3 s.
 
 As a check on the claims themselves, tests/model.tests compares drawn calendars and pauses with a slow model, in whole hours and to the microsecond, at both ends of the years 0 to 9999 and in between. tests/holiday_model.tests does the same for drawn lists of holiday rules.
