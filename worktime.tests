@@ -256,6 +256,33 @@ test "a special night runs into a closed day, unless a later call closes that" {
     == [stretch("2027-01-05 22:00", "2027-01-06 00:00")]
 }
 
+test "a date that's special twice in one call gets the hours of both" {
+  calendar = office().with_special_days([
+    special("2027-01-09", ["10:00-12:00"]),
+    special("2027-01-09", ["11:00-14:00"]),
+  ])
+  deadline = calendar.deadline(at("2027-01-08 17:00"), 5h)
+  expect deadline.due == at("2027-01-11 10:00")
+  expect deadline.stretches == [
+    stretch("2027-01-09 10:00", "2027-01-09 14:00"),
+    stretch("2027-01-11 09:00", "2027-01-11 10:00"),
+  ]
+}
+
+test "a special day reopens a date that was taken away between two holidays" {
+  calendar = office()
+    .with_holidays([on("2027-01-05"), on("2027-01-07")])
+    .difference(Calendar.open_during([stretch("2027-01-06 00:00", "2027-01-07 00:00")]))
+    .with_special_days([special("2027-01-06", ["09:00-17:00"])])
+  deadline = calendar.deadline(at("2027-01-04 16:00"), 10h)
+  expect deadline.due == at("2027-01-08 10:00")
+  expect deadline.stretches == [
+    stretch("2027-01-04 16:00", "2027-01-04 17:00"),
+    stretch("2027-01-06 09:00", "2027-01-06 17:00"),
+    stretch("2027-01-08 09:00", "2027-01-08 10:00"),
+  ]
+}
+
 test "a pause moves a deadline by the working time in it" {
   pause = Calendar.open_during([stretch("2027-01-04 16:00", "2027-01-05 11:00")])
   expect office().difference(pause).add(at("2027-01-04 10:00"), 8h) == at("2027-01-05 13:00")
@@ -273,6 +300,14 @@ test "an office that has shut for good never opens again" {
   calendar = office().difference(Calendar.open_from(at("2027-01-05 12:00")))
   expect calendar.add(at("2027-01-04 12:00"), 8h) == at("2027-01-05 12:00")
   expect calendar.add(at("2027-01-04 12:01"), 8h) fails :never_opens_again
+}
+
+test "a special day opens an office that has shut for good, for just its own hours" {
+  shut =
+    Calendar.open_during([Stretch { start: at("2027-01-04 12:00"), end: LocalMoment.latest() }])
+  calendar = office().difference(shut).with_special_days([special("2027-02-01", ["10:00-12:00"])])
+  expect calendar.add(at("2027-01-04 09:00"), 5h) == at("2027-02-01 12:00")
+  expect calendar.add(at("2027-01-04 09:00"), 5h + 1us) fails :never_opens_again
 }
 
 test "a stretch prints its start and then its end" {

@@ -2,7 +2,7 @@
 
 import time { Date, TimeOfDay }
 import worktime {
-  Calendar, HolidayList, HolidayRule, Hours, LocalMoment, Opening, SpecialDay, Weekday,
+  Calendar, HolidayList, HolidayRule, Hours, LocalMoment, Opening, SpecialDay, Stretch, Weekday,
   monday_to_friday,
 }
 
@@ -98,6 +98,16 @@ test "a deadline steps over Christmas in any year" {
   desk = office().with_holiday_rules(HolidayList(england()))
   expect desk.add(at("2028-12-22T15:30"), 8h) == at("2028-12-27T15:30")
   expect desk.add(at("9999-12-24T15:30"), 8h) == at("9999-12-29T15:30")
+}
+
+test "a calendar that's cut down to three years is closed before and after them" {
+  years =
+    Calendar.open_during([Stretch { start: at("2027-01-01T00:00"), end: at("2030-01-01T00:00") }])
+  cut = office().with_holiday_rules(HolidayList(england())).intersection(years)
+  expect cut.add(at("2029-12-31T09:00"), 8h) == at("2029-12-31T17:00")
+  expect cut.add(at("2029-12-31T09:00"), 8h + 1us) fails :never_opens_again
+  expect cut.subtract(at("2027-01-04T10:00"), 1h) == at("2027-01-04T09:00")
+  expect cut.subtract(at("2027-01-04T10:00"), 2h) fails :never_open_before
 }
 
 test "a substitute belongs to the year of its holiday" {

@@ -120,6 +120,37 @@ test "a pause for all of time has neither an end nor a beginning" {
     .add(at("2027-01-04T09:00"), -amount, all_time) fails :never_open_before
 }
 
+test "a ticket on hold has only the time before the hold, less its other pauses" {
+  pauses = [
+    Pause { start: at("2027-01-04T12:00"), end: LocalMoment.latest() },
+    on_monday("10:00", "11:00"),
+  ]
+  deadline = office().deadline(at("2027-01-04T09:00"), 2h, pauses)
+  expect deadline.due == at("2027-01-04T12:00")
+  expect deadline.stretches == [
+    stretch("2027-01-04T09:00", "2027-01-04T10:00"),
+    stretch("2027-01-04T11:00", "2027-01-04T12:00"),
+  ]
+  expect office().add(at("2027-01-04T09:00"), 2h + 1us, pauses) fails :never_opens_again
+}
+
+test "counting back from inside a hold uses the time before it" {
+  on_hold = [Pause { start: at("2027-01-04T10:00"), end: LocalMoment.latest() }]
+  deadline = office().deadline(at("2027-01-06T12:00"), -2h, on_hold)
+  expect deadline.due == at("2027-01-01T16:00")
+  expect deadline.stretches == [
+    stretch("2027-01-01T16:00", "2027-01-01T17:00"),
+    stretch("2027-01-04T09:00", "2027-01-04T10:00"),
+  ]
+}
+
+test "work that a short pause pushes past either end of the clock is out of range" {
+  last_lunch = [pause("9999-12-31T12:00", "9999-12-31T13:00")]
+  expect office().add(at("9999-12-31T09:00"), 8h, last_lunch) fails :out_of_range
+  first_lunch = [pause("0000-01-03T12:00", "0000-01-03T13:00")]
+  expect office().add(at("0000-01-03T17:00"), -8h, first_lunch) fails :out_of_range
+}
+
 test "a deadline's stretches leave out the paused time, whichever way it counts" {
   pauses = [pause("2027-01-05T10:00", "2027-01-05T12:00")]
   consumed = [
