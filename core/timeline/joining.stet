@@ -1,0 +1,146 @@
+// Keeping a combined timeline small, by joining its eras and dropping the weeks that are left over.
+
+part of timeline
+
+// Adds time as `add_era` does, but makes one era of neighbors that one week describes. So when a
+// booking is cancelled, its 20 open minutes become part of the office's hours again.
+inline fn join_era(
+  edit eras: List<Era>,
+  weeks: [Week],
+  edit mismatches: Mismatches,
+  end: Tick,
+  week: Size,
+) {
+  proved require are_sound(eras, weeks) and end_of(eras) < end and week < weeks.size
+  proved require are_mismatches(mismatches, weeks)
+
+  claim are_sound(eras, weeks) and end_of(eras) == end and are_mismatches(mismatches, weeks)
+  claim every tick in 0..end {
+    open_in(eras, weeks, tick)
+      == if tick < end_of(old eras) {
+        open_in(old eras, weeks, tick)
+      } else {
+        weeks[week].has(tick)
+      }
+  }
+
+  if eras.last() is some(last) and agree(weeks, edit mismatches, (last.week, week), last.end, end) {
+    drop_last_era(edit eras, weeks)
+    add_era(edit eras, weeks, end, last.week)
+    return
+  }
+
+  while eras.last() is some(last) {
+    decreases eras.size
+    invariant end_of(eras) <= end_of(old eras)
+    invariant every tick in 0..end_of(old eras) {
+      open_in(old eras, weeks, tick)
+        == if tick < end_of(eras) { open_in(eras, weeks, tick) } else { weeks[week].has(tick) }
+    }
+
+    // After a holiday the same hours go on, and they were compared with it when it was added.
+    if eras.size >= 2 and eras[eras.size - 2].week == week { break }
+    if not agree(weeks, edit mismatches, (last.week, week), last.start, last.end) { break }
+    drop_last_era(edit eras, weeks)
+  }
+
+  add_era(edit eras, weeks, end, week)
+}
+
+// For each pair of weeks that has been compared, the hours in which just one of them is open.
+type Mismatches = Map<(Size, Size), Week>
+
+spec fn are_mismatches(mismatches: Mismatches, weeks: [Week]) -> Bool {
+  every pair, hours in mismatches {
+    pair.0 < weeks.size
+      and pair.1 < weeks.size
+      and hours.is_combination(weeks[pair.0], weeks[pair.1], :mismatch)
+  }
+}
+
+// Whether two of the weeks have the same hours from `start` up to `end`, whatever they have at
+// other times. Only the first question about a pair takes longer if their hours are detailed.
+inline fn agree(
+  weeks: [Week],
+  edit mismatches: Mismatches,
+  pair: (Size, Size),
+  start: Tick,
+  end: Tick,
+) -> Bool {
+  proved require are_mismatches(mismatches, weeks) and start <= end
+  proved require pair.0 < weeks.size and pair.1 < weeks.size
+
+  claim are_mismatches(mismatches, weeks)
+  claim if result {
+    every tick in start..end { weeks[pair.0].has(tick) == weeks[pair.1].has(tick) }
+  }
+
+  if pair.0 == pair.1 { return true }
+
+  // Equal weeks are kept once, so these two differ at some time in every week.
+  if end - start >= ticks.week { return false }
+  one = weeks[pair.0]
+  another = weeks[pair.1]
+  if one.count_between(start, end) != another.count_between(start, end) { return false }
+  mismatch = mismatches.get_or_insert_by(pair, () => one.combine(another, :mismatch))
+  proof mismatch.is_closed_if_none_counted(start, end)
+  mismatch.count_between(start, end) == 0
+}
+
+fn drop_last_era(edit eras: List<Era>, weeks: [Week]) {
+  proved require are_sound(eras, weeks) and eras.size > 0
+
+  spec last = old eras[eras.size - 1]
+
+  claim are_sound(eras, weeks) and end_of(eras) == last.start and eras.size < (old eras).size
+  claim every tick in 0..last.end {
+    open_in(old eras, weeks, tick)
+      == if tick < last.start { open_in(eras, weeks, tick) } else { weeks[last.week].has(tick) }
+  }
+
+  eras.pop()
+}
+
+// Joining eras can leave weeks that none of them follows. Most often the first few show that it
+// hasn't.
+fn are_all_used(weeks: [Week], eras: [Era]) -> Bool {
+  proved require are_sound(eras, weeks)
+
+  var is_used = List.filled(weeks.size, false), unused: Int = weeks.size
+  for era in eras {
+    if not replace(edit is_used[era.week], true) { unused -= 1 }
+    if unused == 0 { return true }
+  }
+
+  false
+}
+
+fn without_unused_weeks(eras: [Era], take weeks: List<Week>) -> Timeline {
+  proved require are_sound(eras, weeks) and end_of(eras) == horizon
+
+  claim every tick in 0..horizon { result.has(tick) == open_in(eras, old weeks, tick) }
+
+  var used = List<Week>(), new_index = Map<Size, Size>()
+  for done, era in eras {
+    invariant every before, index in new_index {
+      before < weeks.size and index < used.size and identical(used[index], (old weeks)[before])
+    }
+
+    invariant weeks.size == (old weeks).size
+    invariant every i in 0..weeks.size { new_index.has(i) or identical(weeks[i], (old weeks)[i]) }
+
+    invariant every i in 0..done { new_index.has(eras[i].week) }
+
+    if not new_index.has(era.week) {
+      new_index[era.week] = used.size
+      used.push(replace(edit weeks[era.week], Week.never_open()))
+    }
+  }
+
+  renumbered = eras.map(era => Era { ..era, week: new_index[era.week] })
+  prove every i, era in eras {
+    renumbered[i].week < used.size and identical(used[renumbered[i].week], (old weeks)[era.week])
+  }
+
+  Timeline { weeks: used, eras: renumbered }
+}
