@@ -101,24 +101,14 @@ fn drop_last_era(edit eras: List<Era>, weeks: [Week]) {
   eras.pop()
 }
 
-// Joining eras can leave weeks that none of them follows. Most often the first few show that it
-// hasn't.
-fn are_all_used(weeks: [Week], eras: [Era]) -> Bool {
-  proved require are_sound(eras, weeks)
-
-  var is_used = List.filled(weeks.size, false), unused: Int = weeks.size
-  for era in eras {
-    if not replace(edit is_used[era.week], true) { unused -= 1 }
-    if unused == 0 { return true }
-  }
-
-  false
-}
-
-fn without_unused_weeks(eras: [Era], take weeks: List<Week>) -> Timeline {
+// Joining eras can leave weeks that none of them follows.
+inline fn without_unused_weeks(take eras: List<Era>, take weeks: List<Week>) -> Timeline {
   proved require are_sound(eras, weeks) and end_of(eras) == horizon
 
   claim every tick in 0..horizon { result.has(tick) == open_in(eras, old weeks, tick) }
+
+  // This is only for speed, as it saves copying the eras.
+  if are_all_used(weeks, eras) { return Timeline { weeks, eras } }
 
   var used = List<Week>(), new_index = Map<Size, Size>()
   for done, era in eras {
@@ -143,4 +133,17 @@ fn without_unused_weeks(eras: [Era], take weeks: List<Week>) -> Timeline {
   }
 
   Timeline { weeks: used, eras: renumbered }
+}
+
+// Most often the first few eras show that they are.
+fn are_all_used(weeks: [Week], eras: [Era]) -> Bool {
+  proved require are_sound(eras, weeks)
+
+  var is_used = List.filled(weeks.size, false), unused: Int = weeks.size
+  for era in eras {
+    if not replace(edit is_used[era.week], true) { unused -= 1 }
+    if unused == 0 { return true }
+  }
+
+  false
 }
