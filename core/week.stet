@@ -238,3 +238,21 @@ pub proof fn Week.is_closed_if_none_counted(self, start: Tick, end: Tick) {
     }
   }
 }
+
+// Hours that lie within another week's have no more open time, and with as much they're the same.
+pub proof fn Week.fills_if_as_many_counted(self, other: Week, start: Tick, end: Tick) {
+  require start <= end
+  decreases end
+
+  spec spare = other.count_between(start, end) - @count_between(start, end)
+
+  claim if (every tick in start..end { other.has(tick) or not @has(tick) }) {
+    spare >= 0 and (spare > 0 or every tick in start..end { @has(tick) == other.has(tick) })
+  }
+
+  if start < end {
+    @fills_if_as_many_counted(other, start, end - 1)
+    @counts_one_tick(end - 1)
+    other.counts_one_tick(end - 1)
+  }
+}

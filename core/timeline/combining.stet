@@ -10,7 +10,7 @@ pub fn Timeline.combine(self, other: Timeline, operation: Operation) -> Timeline
     result.has(tick) == operation.is_open(@has(tick), other.has(tick))
   }
 
-  var eras = List<Era>(), combined = CombinedWeeks {}, mismatches = Mismatches()
+  var eras = List<Era>(), combined = CombinedWeeks {}, differences = Differences()
   var start: Tick = 0, left_index: Size = 0, right_index: Size = 0
   while start < horizon {
     decreases horizon - start
@@ -18,7 +18,7 @@ pub fn Timeline.combine(self, other: Timeline, operation: Operation) -> Timeline
     invariant start == horizon
       or @is_in_era(start, left_index) and other.is_in_era(start, right_index)
     invariant combined.are_from(@weeks, other.weeks, operation)
-    invariant are_mismatches(mismatches, combined.weeks)
+    invariant are_differences(differences, combined.weeks)
     invariant every tick in 0..start {
       open_in(eras, combined.weeks, tick) == operation.is_open(@has(tick), other.has(tick))
     }
@@ -36,7 +36,7 @@ pub fn Timeline.combine(self, other: Timeline, operation: Operation) -> Timeline
         and other.weeks[right.week].changes_nothing_in(operation) {
       add_era(edit eras, combined.weeks, end, week)
     } else {
-      join_era(edit eras, combined.weeks, edit mismatches, end, week)
+      join_era(edit eras, combined.weeks, edit differences, end, week)
     }
 
     if left.end == end { left_index += 1 }

@@ -7,14 +7,14 @@ part of timeline
 inline fn join_era(
   edit eras: List<Era>,
   weeks: [Week],
-  edit mismatches: Mismatches,
+  edit differences: Differences,
   end: Tick,
   week: Size,
 ) {
   proved require are_sound(eras, weeks) and end_of(eras) < end and week < weeks.size
-  proved require are_mismatches(mismatches, weeks)
+  proved require are_differences(differences, weeks)
 
-  claim are_sound(eras, weeks) and end_of(eras) == end and are_mismatches(mismatches, weeks)
+  claim are_sound(eras, weeks) and end_of(eras) == end and are_differences(differences, weeks)
   claim every tick in 0..end {
     open_in(eras, weeks, tick)
       == if tick < end_of(old eras) {
@@ -24,7 +24,8 @@ inline fn join_era(
       }
   }
 
-  if eras.last() is some(last) and agree(weeks, edit mismatches, (last.week, week), last.end, end) {
+  if eras.last() is some(last)
+      and agree(weeks, edit differences, (last.week, week), last.end, end) {
     drop_last_era(edit eras, weeks)
     add_era(edit eras, weeks, end, last.week)
     return
@@ -40,21 +41,21 @@ inline fn join_era(
 
     // After a holiday the same hours go on, and they were compared with it when it was added.
     if eras.size >= 2 and eras[eras.size - 2].week == week { break }
-    if not agree(weeks, edit mismatches, (last.week, week), last.start, last.end) { break }
+    if not agree(weeks, edit differences, (last.week, week), last.start, last.end) { break }
     drop_last_era(edit eras, weeks)
   }
 
   add_era(edit eras, weeks, end, week)
 }
 
-// For each pair of weeks that has been compared, the hours in which just one of them is open.
-type Mismatches = Map<(Size, Size), Week>
+// For each pair of weeks that has been compared, the hours in which just the first is open.
+type Differences = Map<(Size, Size), Week>
 
-spec fn are_mismatches(mismatches: Mismatches, weeks: [Week]) -> Bool {
-  every pair, hours in mismatches {
+spec fn are_differences(differences: Differences, weeks: [Week]) -> Bool {
+  every pair, hours in differences {
     pair.0 < weeks.size
       and pair.1 < weeks.size
-      and hours.is_combination(weeks[pair.0], weeks[pair.1], :mismatch)
+      and hours.is_combination(weeks[pair.0], weeks[pair.1], :difference)
   }
 }
 
@@ -62,15 +63,15 @@ spec fn are_mismatches(mismatches: Mismatches, weeks: [Week]) -> Bool {
 // other times. Only the first question about a pair takes longer if their hours are detailed.
 inline fn agree(
   weeks: [Week],
-  edit mismatches: Mismatches,
+  edit differences: Differences,
   pair: (Size, Size),
   start: Tick,
   end: Tick,
 ) -> Bool {
-  proved require are_mismatches(mismatches, weeks) and start <= end
+  proved require are_differences(differences, weeks) and start <= end
   proved require pair.0 < weeks.size and pair.1 < weeks.size
 
-  claim are_mismatches(mismatches, weeks)
+  claim are_differences(differences, weeks)
   claim if result {
     every tick in start..end { weeks[pair.0].has(tick) == weeks[pair.1].has(tick) }
   }
@@ -82,9 +83,12 @@ inline fn agree(
   one = weeks[pair.0]
   another = weeks[pair.1]
   if one.count_between(start, end) != another.count_between(start, end) { return false }
-  mismatch = mismatches.get_or_insert_by(pair, () => one.combine(another, :mismatch))
-  proof mismatch.is_closed_if_none_counted(start, end)
-  mismatch.count_between(start, end) == 0
+
+  // They're open for equally long, so they agree if the first is never open without the second.
+  only_one = differences.get_or_insert_by(pair, () => one.combine(another, :difference))
+  proof only_one.is_closed_if_none_counted(start, end)
+  proof one.fills_if_as_many_counted(another, start, end)
+  only_one.count_between(start, end) == 0
 }
 
 fn drop_last_era(edit eras: List<Era>, weeks: [Week]) {
