@@ -1,4 +1,5 @@
 // Open hours over all of time, as a series of eras. Each era follows one set of weekly hours.
+// This file says what a timeline is, and makes the simplest ones. Its parts do the rest.
 
 part timeline/asking, timeline/combining, timeline/joining
 

@@ -1,4 +1,7 @@
 // Keeping a combined timeline small, by joining its eras and dropping the weeks that are left over.
+//
+// A join that's missed only costs time and memory, but a wrong one would change the open time. So
+// the claims say that every join is right, and core/timeline.tests looks for any that are missed.
 
 part of timeline
 
@@ -24,6 +27,7 @@ inline fn join_era(
       }
   }
 
+  // The last era's week describes the new time too, so that era just gets longer.
   if eras.last() is some(last)
       and agree(weeks, edit differences, (last.week, week), last.end, end) {
     drop_last_era(edit eras, weeks)
@@ -31,6 +35,7 @@ inline fn join_era(
     return
   }
 
+  // Otherwise the new era takes in the ones before it, for as long as its week describes them.
   while eras.last() is some(last) {
     decreases eras.size
     invariant end_of(eras) <= end_of(old eras)
@@ -39,8 +44,11 @@ inline fn join_era(
         == if tick < end_of(eras) { open_in(eras, weeks, tick) } else { weeks[week].has(tick) }
     }
 
-    // After a holiday the same hours go on, and they were compared with it when it was added.
+    // This is only for speed. After a holiday the same hours go on, and they were compared with it
+    // when it was added.
     if eras.size >= 2 and eras[eras.size - 2].week == week { break }
+
+    // This decides the answer, since taking in an era with other hours would change its open time.
     if not agree(weeks, edit differences, (last.week, week), last.start, last.end) { break }
     drop_last_era(edit eras, weeks)
   }
@@ -76,15 +84,16 @@ inline fn agree(
     every tick in start..end { weeks[pair.0].has(tick) == weeks[pair.1].has(tick) }
   }
 
+  // These two exits are only for speed. Equal weeks are kept once, so any others differ at some
+  // time in every week.
   if pair.0 == pair.1 { return true }
-
-  // Equal weeks are kept once, so these two differ at some time in every week.
   if end - start >= ticks.week { return false }
+
+  // The answer needs both of the tests that follow. The weeks agree if they're open for equally
+  // long, and the first is never open without the second.
   one = weeks[pair.0]
   another = weeks[pair.1]
   if one.count_between(start, end) != another.count_between(start, end) { return false }
-
-  // They're open for equally long, so they agree if the first is never open without the second.
   only_one = differences.get_or_insert_by(pair, () => one.combine(another, :difference))
   proof only_one.is_closed_if_none_counted(start, end)
   proof one.fills_if_as_many_counted(another, start, end)
@@ -139,7 +148,7 @@ inline fn without_unused_weeks(take eras: List<Era>, take weeks: List<Week>) -> 
   Timeline { weeks: used, eras: renumbered }
 }
 
-// Most often the first few eras show that they are.
+// Whether each week has an era that follows it. Most often the first few eras settle that.
 fn are_all_used(weeks: [Week], eras: [Era]) -> Bool {
   proved require are_sound(eras, weeks)
 
