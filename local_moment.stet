@@ -24,6 +24,9 @@ pub fn LocalMoment.earliest() -> LocalMoment { LocalMoment { tick: first_tick } 
 // The last microsecond of the year 9999.
 pub fn LocalMoment.latest() -> LocalMoment { LocalMoment { tick: last_tick } }
 
+// Only these two functions decide what has no beginning or no end. The rest of the code sees a span
+// from tick 0, or up to the horizon.
+
 // What starts at the earliest moment has no beginning.
 internal fn LocalMoment.as_start(self) -> Tick {
   if @tick == first_tick { 0 } else { @tick }

@@ -11,7 +11,7 @@ must not panic
 import time { Date }
 import ./core/endless
 import ./core/paused
-import ./core/spans { Span, covers }
+import ./core/spans { Span, are_apart, covers }
 import ./core/ticks { horizon }
 import ./core/timeline { Timeline }
 import ./core/week as weeks { Week }
@@ -19,7 +19,7 @@ import ./holiday_list
 import ./holiday_rule
 import ./hours
 import ./local_moment { LocalTick }
-import ./pause { has_no_beginning, has_no_end, is_paused, paused_spans }
+import ./pause { is_paused, paused_spans }
 
 pub type LocalMoment = local_moment.LocalMoment
 pub type Weekday = hours.Weekday
@@ -104,14 +104,16 @@ pub spec fn Calendar.true_reason(
 ) -> Refusal {
   if micros > 0 {
     needed = micros + @paused_micros(start, LocalMoment.latest(), pauses)
-    if not has_no_end(pauses) and endless.has_enough_after(@timeline, start.tick, needed) {
+    has_no_end = is_paused(pauses, LocalMoment.latest().tick + 1)
+    if not has_no_end and endless.has_enough_after(@timeline, start.tick, needed) {
       :out_of_range
     } else {
       :never_opens_again
     }
   } else {
     needed = -micros + @paused_micros(LocalMoment.earliest(), start, pauses)
-    if not has_no_beginning(pauses) and endless.has_enough_before(@timeline, start.tick, needed) {
+    has_no_beginning = is_paused(pauses, LocalMoment.earliest().tick - 1)
+    if not has_no_beginning and endless.has_enough_before(@timeline, start.tick, needed) {
       :out_of_range
     } else {
       :never_open_before
@@ -381,16 +383,8 @@ fn Calendar.count_forward(self, start: LocalMoment, micros: Micros, pauses: [Pau
     }
   }
 
-  if has_no_end(pauses) { fail :never_opens_again }
-  prove paused.open_ticks(@timeline, stopped, last.tick, horizon)
-    == @timeline.open_ticks(last.tick, horizon)
-  proof @timeline.splits_at(start.tick, last.tick, horizon)
-  proof endless.last_week_decides(
-    @timeline,
-    start.tick,
-    micros + @paused_micros(start, last, pauses),
-  )
-  has_enough = last_used is not none or @timeline.opens_in_last_week()
+  proof @reason_ahead(start, micros, pauses, stopped)
+  has_enough = last_used is not none or paused.runs_forever(@timeline, stopped)
   fail if has_enough { :out_of_range } else { :never_opens_again }
 }
 
@@ -423,11 +417,8 @@ fn Calendar.count_back(self, end: LocalMoment, micros: Micros, pauses: [Pause]) 
     }
   }
 
-  if has_no_beginning(pauses) { fail :never_open_before }
-  prove paused.open_ticks(@timeline, stopped, 0, first.tick) == @timeline.open_ticks(0, first.tick)
-  proof @timeline.splits_at(0, first.tick, end.tick)
-  proof endless.first_week_decides(@timeline, end.tick, micros + @paused_micros(first, end, pauses))
-  has_enough = count >= 0 or @timeline.opens_in_first_week()
+  proof @reason_behind(end, micros, pauses, stopped)
+  has_enough = count >= 0 or paused.has_always_run(@timeline, stopped)
   fail if has_enough { :out_of_range } else { :never_open_before }
 }
 
@@ -439,9 +430,79 @@ proof fn Calendar.counts_running(
   pauses: [Pause],
   stopped: [Span],
 ) {
-  require every tick: Int { covers(stopped, tick) == is_paused(pauses, tick) }
+  require every tick in 0..horizon { covers(stopped, tick) == is_paused(pauses, tick) }
 
   claim @running_micros(from, to, pauses)
     == paused.open_ticks(@timeline, stopped, from.tick, to.tick)
   claim @running_micros(from, to, pauses) <= @open_micros(from, to)
+}
+
+// The endless clock has enough time after `start` exactly when the ticks up to the horizon have, or
+// the ticket's clock runs forever.
+proof fn Calendar.reason_ahead(
+  self,
+  start: LocalMoment,
+  micros: Micros,
+  pauses: [Pause],
+  stopped: [Span],
+) {
+  require are_apart(stopped),
+    every tick in 0..horizon { covers(stopped, tick) == is_paused(pauses, tick) }
+
+  spec last = LocalMoment.latest()
+  spec has_enough = paused.open_ticks(@timeline, stopped, start.tick, horizon) >= micros
+    or paused.runs_forever(@timeline, stopped)
+
+  claim if @running_micros(start, last, pauses) < micros {
+    @true_reason(start, micros, pauses)
+      == if has_enough { :out_of_range } else { :never_opens_again }
+  }
+
+  @counts_running(start, last, pauses, stopped)
+  paused.splits_at(@timeline, stopped, start.tick, last.tick, horizon)
+  prove every tick in last.tick..horizon {
+    covers(stopped, tick) == is_paused(pauses, last.tick + 1)
+  }
+
+  if is_paused(pauses, last.tick + 1) {
+    prove paused.open_ticks(@timeline, stopped, last.tick, horizon) == 0
+  } else {
+    prove paused.open_ticks(@timeline, stopped, last.tick, horizon)
+      == @timeline.open_ticks(last.tick, horizon)
+    @timeline.splits_at(start.tick, last.tick, horizon)
+    endless.last_week_decides(@timeline, start.tick, micros + @paused_micros(start, last, pauses))
+  }
+}
+
+// The same, counting back.
+proof fn Calendar.reason_behind(
+  self,
+  end: LocalMoment,
+  micros: Micros,
+  pauses: [Pause],
+  stopped: [Span],
+) {
+  require are_apart(stopped),
+    every tick in 0..horizon { covers(stopped, tick) == is_paused(pauses, tick) }
+
+  spec first = LocalMoment.earliest()
+  spec has_enough = paused.open_ticks(@timeline, stopped, 0, end.tick) >= micros
+    or paused.has_always_run(@timeline, stopped)
+
+  claim if @running_micros(first, end, pauses) < micros {
+    @true_reason(end, -micros, pauses)
+      == if has_enough { :out_of_range } else { :never_open_before }
+  }
+
+  @counts_running(first, end, pauses, stopped)
+  paused.splits_at(@timeline, stopped, 0, first.tick, end.tick)
+  prove every tick in 0..first.tick { covers(stopped, tick) == is_paused(pauses, first.tick - 1) }
+  if is_paused(pauses, first.tick - 1) {
+    prove paused.open_ticks(@timeline, stopped, 0, first.tick) == 0
+  } else {
+    prove paused.open_ticks(@timeline, stopped, 0, first.tick)
+      == @timeline.open_ticks(0, first.tick)
+    @timeline.splits_at(0, first.tick, end.tick)
+    endless.first_week_decides(@timeline, end.tick, micros + @paused_micros(first, end, pauses))
+  }
 }

@@ -105,6 +105,24 @@ pub fn nth_open(timeline: Timeline, pauses: [Span], count: Int) -> Tick? {
   found
 }
 
+// Whether open time keeps coming after the horizon. A pause that reaches the horizon has no end.
+pub fn runs_forever(timeline: Timeline, pauses: [Span]) -> Bool {
+  proved require are_apart(pauses)
+
+  claim result == (not covers(pauses, horizon - 1) and timeline.opens_in_last_week())
+
+  pauses.last()?.end != horizon and timeline.opens_in_last_week()
+}
+
+// Whether open time goes back forever before tick 0. A pause from that tick has no beginning.
+pub fn has_always_run(timeline: Timeline, pauses: [Span]) -> Bool {
+  proved require are_apart(pauses)
+
+  claim result == (not covers(pauses, 0) and timeline.opens_in_first_week())
+
+  pauses.first()?.start != 0 and timeline.opens_in_first_week()
+}
+
 // Lists the time from `start` up to `end` that's open and not paused. What's inside a pause is
 // never listed, so a long one costs no more than a short one.
 pub fn open_spans(timeline: Timeline, pauses: [Span], start: Tick, end: Tick) -> List<Span> {
