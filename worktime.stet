@@ -8,6 +8,8 @@ pub module
 
 must not panic
 
+part calendar_terms, proofs/worktime
+
 import time { Date }
 import ./core/endless
 import ./core/paused
@@ -36,9 +38,6 @@ pub type Pause = pause.Pause
 
 pub const monday_to_friday: List<Weekday> = [:monday, :tuesday, :wednesday, :thursday, :friday]
 
-// The size of a Duration that isn't 0s.
-type Micros = Int where 0 < it <= 1 << 60
-
 // Says which moments are open. A calendar never changes: its methods return new ones.
 pub type Calendar { timeline: Timeline }
 
@@ -66,57 +65,6 @@ pub Refusal is Shown {
       :never_opens_again => "the calendar will never be open for that much more time"
       :never_open_before => "the calendar was never open for that much time before then"
       :out_of_range => "that much working time reaches outside the years 0 to 9999"
-    }
-  }
-}
-
-// What working time means in the claims: each open microsecond from `from` up to `to`, counted.
-pub spec fn Calendar.open_micros(self, from: LocalMoment, to: LocalMoment) -> Int {
-  @timeline.open_ticks(from.tick, to.tick)
-}
-
-// The same for a ticket, whose clock runs in each microsecond that's open and in no pause.
-pub spec fn Calendar.running_micros(
-  self,
-  from: LocalMoment,
-  to: LocalMoment,
-  pauses: [Pause],
-) -> Int {
-  range_list(from.tick, to.tick).count(tick => @timeline.has(tick) and not is_paused(pauses, tick))
-}
-
-// The open time from `from` up to `to` that the pauses take away.
-spec fn Calendar.paused_micros(self, from: LocalMoment, to: LocalMoment, pauses: [Pause]) -> Int {
-  @open_micros(from, to) - @running_micros(from, to, pauses)
-}
-
-// What `is_open` would say of any tick, if the clock had no first or last year.
-internal spec fn Calendar.has(self, tick: Int) -> Bool { endless.is_open(@timeline, tick) }
-
-// What the reasons mean in the claims, for a count of `micros` from `start` that was refused. They
-// ask whether the calendar has that much open time on a clock with no first or last year, on top of
-// all that the pauses take away. A pause with no end, or no beginning, leaves it none out there.
-pub spec fn Calendar.true_reason(
-  self,
-  start: LocalMoment,
-  micros: Int,
-  pauses: [Pause],
-) -> Refusal {
-  if micros > 0 {
-    needed = micros + @paused_micros(start, LocalMoment.latest(), pauses)
-    has_no_end = is_paused(pauses, LocalMoment.latest().tick + 1)
-    if not has_no_end and endless.has_enough_after(@timeline, start.tick, needed) {
-      :out_of_range
-    } else {
-      :never_opens_again
-    }
-  } else {
-    needed = -micros + @paused_micros(LocalMoment.earliest(), start, pauses)
-    has_no_beginning = is_paused(pauses, LocalMoment.earliest().tick - 1)
-    if not has_no_beginning and endless.has_enough_before(@timeline, start.tick, needed) {
-      :out_of_range
-    } else {
-      :never_open_before
     }
   }
 }
@@ -353,6 +301,9 @@ fn Calendar.running_stretches(
   })
 }
 
+// The size of a Duration that isn't 0s.
+type Micros = Int where 0 < it <= 1 << 60
+
 fn Calendar.count_forward(self, start: LocalMoment, micros: Micros, pauses: [Pause]) -> LocalMoment
     fails Refusal {
   claim fails == (@running_micros(start, LocalMoment.latest(), pauses) < micros)
@@ -420,89 +371,4 @@ fn Calendar.count_back(self, end: LocalMoment, micros: Micros, pauses: [Pause]) 
   proof @reason_behind(end, micros, pauses, stopped)
   has_enough = count >= 0 or paused.has_always_run(@timeline, stopped)
   fail if has_enough { :out_of_range } else { :never_open_before }
-}
-
-// The pauses as the caller gave them take away the same time as their merged spans.
-proof fn Calendar.counts_running(
-  self,
-  from: LocalMoment,
-  to: LocalMoment,
-  pauses: [Pause],
-  stopped: [Span],
-) {
-  require every tick in 0..horizon { covers(stopped, tick) == is_paused(pauses, tick) }
-
-  claim @running_micros(from, to, pauses)
-    == paused.open_ticks(@timeline, stopped, from.tick, to.tick)
-  claim @running_micros(from, to, pauses) <= @open_micros(from, to)
-}
-
-// The endless clock has enough time after `start` exactly when the ticks up to the horizon have, or
-// the ticket's clock runs forever.
-proof fn Calendar.reason_ahead(
-  self,
-  start: LocalMoment,
-  micros: Micros,
-  pauses: [Pause],
-  stopped: [Span],
-) {
-  require are_apart(stopped),
-    every tick in 0..horizon { covers(stopped, tick) == is_paused(pauses, tick) }
-
-  spec last = LocalMoment.latest()
-  spec has_enough = paused.open_ticks(@timeline, stopped, start.tick, horizon) >= micros
-    or paused.runs_forever(@timeline, stopped)
-
-  claim if @running_micros(start, last, pauses) < micros {
-    @true_reason(start, micros, pauses)
-      == if has_enough { :out_of_range } else { :never_opens_again }
-  }
-
-  @counts_running(start, last, pauses, stopped)
-  paused.splits_at(@timeline, stopped, start.tick, last.tick, horizon)
-  prove every tick in last.tick..horizon {
-    covers(stopped, tick) == is_paused(pauses, last.tick + 1)
-  }
-
-  if is_paused(pauses, last.tick + 1) {
-    prove paused.open_ticks(@timeline, stopped, last.tick, horizon) == 0
-  } else {
-    prove paused.open_ticks(@timeline, stopped, last.tick, horizon)
-      == @timeline.open_ticks(last.tick, horizon)
-    @timeline.splits_at(start.tick, last.tick, horizon)
-    endless.last_week_decides(@timeline, start.tick, micros + @paused_micros(start, last, pauses))
-  }
-}
-
-// The same, counting back.
-proof fn Calendar.reason_behind(
-  self,
-  end: LocalMoment,
-  micros: Micros,
-  pauses: [Pause],
-  stopped: [Span],
-) {
-  require are_apart(stopped),
-    every tick in 0..horizon { covers(stopped, tick) == is_paused(pauses, tick) }
-
-  spec first = LocalMoment.earliest()
-  spec has_enough = paused.open_ticks(@timeline, stopped, 0, end.tick) >= micros
-    or paused.has_always_run(@timeline, stopped)
-
-  claim if @running_micros(first, end, pauses) < micros {
-    @true_reason(end, -micros, pauses)
-      == if has_enough { :out_of_range } else { :never_open_before }
-  }
-
-  @counts_running(first, end, pauses, stopped)
-  paused.splits_at(@timeline, stopped, 0, first.tick, end.tick)
-  prove every tick in 0..first.tick { covers(stopped, tick) == is_paused(pauses, first.tick - 1) }
-  if is_paused(pauses, first.tick - 1) {
-    prove paused.open_ticks(@timeline, stopped, 0, first.tick) == 0
-  } else {
-    prove paused.open_ticks(@timeline, stopped, 0, first.tick)
-      == @timeline.open_ticks(0, first.tick)
-    @timeline.splits_at(0, first.tick, end.tick)
-    endless.first_week_decides(@timeline, end.tick, micros + @paused_micros(first, end, pauses))
-  }
 }
