@@ -14,7 +14,7 @@ import time { Date }
 import ./core/endless
 import ./core/paused
 import ./core/spans { Span, are_apart, covers }
-import ./core/ticks { horizon }
+import ./core/ticks { Tick, horizon }
 import ./core/timeline { Timeline }
 import ./core/week as weeks { Week }
 import ./holiday_list
@@ -304,6 +304,7 @@ fn Calendar.running_stretches(
 // The size of a Duration that isn't 0s.
 type Micros = Int where 0 < it <= 1 << 60
 
+// Finds the last tick that the work uses, by counting the ticks that run before it.
 fn Calendar.count_forward(self, start: LocalMoment, micros: Micros, pauses: [Pause]) -> LocalMoment
     fails Refusal {
   claim fails == (@running_micros(start, LocalMoment.latest(), pauses) < micros)
@@ -317,28 +318,17 @@ fn Calendar.count_forward(self, start: LocalMoment, micros: Micros, pauses: [Pau
 
   stopped = paused_spans(pauses)
   count = paused.count_before(@timeline, stopped, start.tick) + micros - 1
-  last_used = paused.nth_open(@timeline, stopped, count)
-
-  // Counts run past the year 9999, so the proof splits them at its last tick and at the answer.
-  spec last = LocalMoment.latest()
-  proof @counts_running(start, last, pauses, stopped)
-  proof paused.splits_at(@timeline, stopped, 0, start.tick, last.tick)
-  proof paused.splits_at(@timeline, stopped, 0, last.tick, horizon)
-  if last_used is some(tick) {
-    proof paused.counts_keep_order(@timeline, stopped, tick, start.tick)
-    proof paused.counts_keep_order(@timeline, stopped, tick, last.tick)
-    proof paused.splits_at(@timeline, stopped, 0, start.tick, tick + 1)
-    if LocalTick.of(tick + 1) is some(due) {
-      proof @counts_running(start, LocalMoment.at_tick(due), pauses, stopped)
-      return LocalMoment.at_tick(due)
-    }
+  proof @reason_ahead(start, micros, pauses, stopped)
+  last_used = paused.nth_open(@timeline, stopped, count) else {
+    fail if paused.runs_forever(@timeline, stopped) { :out_of_range } else { :never_opens_again }
   }
 
-  proof @reason_ahead(start, micros, pauses, stopped)
-  has_enough = last_used is not none or paused.runs_forever(@timeline, stopped)
-  fail if has_enough { :out_of_range } else { :never_opens_again }
+  proof @answer_ahead(start, micros, pauses, stopped, last_used)
+  due = LocalTick.of(last_used + 1) else fail :out_of_range
+  LocalMoment.at_tick(due)
 }
 
+// Finds the first tick that the work uses. The count is negative if that would be before tick 0.
 fn Calendar.count_back(self, end: LocalMoment, micros: Micros, pauses: [Pause]) -> LocalMoment
     fails Refusal {
   claim fails == (@running_micros(LocalMoment.earliest(), end, pauses) < micros)
@@ -352,23 +342,13 @@ fn Calendar.count_back(self, end: LocalMoment, micros: Micros, pauses: [Pause]) 
 
   stopped = paused_spans(pauses)
   count = paused.count_before(@timeline, stopped, end.tick) - micros
-
-  // Counts start before the year 0, so the proof splits them at its first tick and at the answer.
-  spec first = LocalMoment.earliest()
-  proof @counts_running(first, end, pauses, stopped)
-  proof paused.splits_at(@timeline, stopped, 0, first.tick, end.tick)
-  proof paused.splits_at(@timeline, stopped, 0, end.tick, horizon)
-  if count >= 0 and paused.nth_open(@timeline, stopped, count) is some(tick) {
-    proof paused.counts_keep_order(@timeline, stopped, tick, end.tick)
-    proof paused.counts_keep_order(@timeline, stopped, tick, first.tick)
-    proof paused.splits_at(@timeline, stopped, 0, tick, end.tick)
-    if LocalTick.of(tick) is some(start) {
-      proof @counts_running(LocalMoment.at_tick(start), end, pauses, stopped)
-      return LocalMoment.at_tick(start)
-    }
+  proof @reason_behind(end, micros, pauses, stopped)
+  found = if count < 0 { none } else { paused.nth_open(@timeline, stopped, count) }
+  first_used = found else {
+    fail if paused.has_always_run(@timeline, stopped) { :out_of_range } else { :never_open_before }
   }
 
-  proof @reason_behind(end, micros, pauses, stopped)
-  has_enough = count >= 0 or paused.has_always_run(@timeline, stopped)
-  fail if has_enough { :out_of_range } else { :never_open_before }
+  proof @answer_behind(end, micros, pauses, stopped, first_used)
+  start = LocalTick.of(first_used) else fail :out_of_range
+  LocalMoment.at_tick(start)
 }

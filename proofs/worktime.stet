@@ -17,6 +17,70 @@ proof fn Calendar.counts_running(
   claim @running_micros(from, to, pauses) <= @open_micros(from, to)
 }
 
+// Counts run past the year 9999, so this splits them at its last tick and at the answer.
+proof fn Calendar.answer_ahead(
+  self,
+  start: LocalMoment,
+  micros: Micros,
+  pauses: [Pause],
+  stopped: [Span],
+  last_used: Tick,
+) {
+  require every tick in 0..horizon { covers(stopped, tick) == is_paused(pauses, tick) }
+  require @timeline.has(last_used) and not covers(stopped, last_used)
+  require paused.open_ticks(@timeline, stopped, 0, last_used)
+    == paused.open_ticks(@timeline, stopped, 0, start.tick) + micros - 1
+
+  spec last = LocalMoment.latest()
+
+  claim start.tick <= last_used
+  claim (last_used < last.tick) == (@running_micros(start, last, pauses) >= micros)
+  claim if LocalTick.of(last_used + 1) is some(due) {
+    @running_micros(start, LocalMoment.at_tick(due), pauses) == micros
+  }
+
+  @counts_running(start, last, pauses, stopped)
+  paused.splits_at(@timeline, stopped, 0, start.tick, last.tick)
+  paused.counts_keep_order(@timeline, stopped, last_used, start.tick)
+  paused.counts_keep_order(@timeline, stopped, last_used, last.tick)
+  paused.splits_at(@timeline, stopped, 0, start.tick, last_used + 1)
+  if LocalTick.of(last_used + 1) is some(due) {
+    @counts_running(start, LocalMoment.at_tick(due), pauses, stopped)
+  }
+}
+
+// Counts start before the year 0, so this splits them at its first tick and at the answer.
+proof fn Calendar.answer_behind(
+  self,
+  end: LocalMoment,
+  micros: Micros,
+  pauses: [Pause],
+  stopped: [Span],
+  first_used: Tick,
+) {
+  require every tick in 0..horizon { covers(stopped, tick) == is_paused(pauses, tick) }
+  require @timeline.has(first_used) and not covers(stopped, first_used)
+  require paused.open_ticks(@timeline, stopped, 0, first_used)
+    == paused.open_ticks(@timeline, stopped, 0, end.tick) - micros
+
+  spec first = LocalMoment.earliest()
+
+  claim first_used < end.tick
+  claim (first_used >= first.tick) == (@running_micros(first, end, pauses) >= micros)
+  claim if LocalTick.of(first_used) is some(start) {
+    @running_micros(LocalMoment.at_tick(start), end, pauses) == micros
+  }
+
+  @counts_running(first, end, pauses, stopped)
+  paused.splits_at(@timeline, stopped, 0, first.tick, end.tick)
+  paused.counts_keep_order(@timeline, stopped, first_used, end.tick)
+  paused.counts_keep_order(@timeline, stopped, first_used, first.tick)
+  paused.splits_at(@timeline, stopped, 0, first_used, end.tick)
+  if LocalTick.of(first_used) is some(start) {
+    @counts_running(LocalMoment.at_tick(start), end, pauses, stopped)
+  }
+}
+
 // The endless clock has enough time after `start` exactly when the ticks up to the horizon have, or
 // the ticket's clock runs forever.
 proof fn Calendar.reason_ahead(
@@ -30,15 +94,18 @@ proof fn Calendar.reason_ahead(
     every tick in 0..horizon { covers(stopped, tick) == is_paused(pauses, tick) }
 
   spec last = LocalMoment.latest()
-  spec has_enough = paused.open_ticks(@timeline, stopped, start.tick, horizon) >= micros
-    or paused.runs_forever(@timeline, stopped)
+  spec available = paused.open_ticks(@timeline, stopped, 0, horizon)
+    - paused.open_ticks(@timeline, stopped, 0, start.tick)
+  spec has_enough = available >= micros or paused.runs_forever(@timeline, stopped)
 
+  claim @running_micros(start, last, pauses) <= available
   claim if @running_micros(start, last, pauses) < micros {
     @true_reason(start, micros, pauses)
       == if has_enough { :out_of_range } else { :never_opens_again }
   }
 
   @counts_running(start, last, pauses, stopped)
+  paused.splits_at(@timeline, stopped, 0, start.tick, horizon)
   paused.splits_at(@timeline, stopped, start.tick, last.tick, horizon)
   prove every tick in last.tick..horizon {
     covers(stopped, tick) == is_paused(pauses, last.tick + 1)
@@ -66,9 +133,11 @@ proof fn Calendar.reason_behind(
     every tick in 0..horizon { covers(stopped, tick) == is_paused(pauses, tick) }
 
   spec first = LocalMoment.earliest()
-  spec has_enough = paused.open_ticks(@timeline, stopped, 0, end.tick) >= micros
-    or paused.has_always_run(@timeline, stopped)
+  spec available = paused.open_ticks(@timeline, stopped, 0, end.tick)
+  spec has_enough = available >= micros or paused.has_always_run(@timeline, stopped)
 
+  claim @running_micros(first, end, pauses) <= available
+  claim available <= paused.open_ticks(@timeline, stopped, 0, horizon)
   claim if @running_micros(first, end, pauses) < micros {
     @true_reason(end, -micros, pauses)
       == if has_enough { :out_of_range } else { :never_open_before }
@@ -76,6 +145,7 @@ proof fn Calendar.reason_behind(
 
   @counts_running(first, end, pauses, stopped)
   paused.splits_at(@timeline, stopped, 0, first.tick, end.tick)
+  paused.splits_at(@timeline, stopped, 0, end.tick, horizon)
   prove every tick in 0..first.tick { covers(stopped, tick) == is_paused(pauses, first.tick - 1) }
   if is_paused(pauses, first.tick - 1) {
     prove paused.open_ticks(@timeline, stopped, 0, first.tick) == 0
