@@ -23,7 +23,9 @@ spec fn Calendar.paused_micros(self, from: LocalMoment, to: LocalMoment, pauses:
 }
 
 // What `is_open` would say of any tick, if the clock had no first or last year.
-internal spec fn Calendar.has(self, tick: Int) -> Bool { endless.is_open(@timeline, tick) }
+internal spec fn Calendar.is_open_on_endless_clock(self, tick: Int) -> Bool {
+  endless.is_open(@timeline, tick)
+}
 
 // What the reasons mean in the claims, for a count of `micros` from `start` that was refused. They
 // ask whether the calendar has that much open time on a clock with no first or last year, on top of

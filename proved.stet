@@ -407,7 +407,7 @@ pub proof fn a_next_free_substitute_is_a_day_off_of_its_own(
 // here on say that it does there what its caller described, however it was made.
 
 pub proof fn the_endless_clock_extends_the_real_one(calendar: Calendar, moment: LocalMoment) {
-  claim calendar.has(moment.tick) == calendar.is_open(moment)
+  claim calendar.is_open_on_endless_clock(moment.tick) == calendar.is_open(moment)
 }
 
 pub proof fn weekly_hours_repeat_forever(
@@ -417,12 +417,14 @@ pub proof fn weekly_hours_repeat_forever(
 ) {
   require (far.tick - moment.tick) % week == 0
 
-  claim Calendar.weekly(openings).has(far.tick) == Calendar.weekly(openings).is_open(moment)
+  claim Calendar.weekly(openings).is_open_on_endless_clock(far.tick)
+    == Calendar.weekly(openings).is_open(moment)
 }
 
 pub proof fn always_and_never_have_no_end(start: LocalMoment, far: EndlessMoment) {
-  claim Calendar.always_open().has(far.tick) and not Calendar.never_open().has(far.tick)
-  claim Calendar.open_from(start).has(far.tick)
+  claim Calendar.always_open().is_open_on_endless_clock(far.tick)
+    and not Calendar.never_open().is_open_on_endless_clock(far.tick)
+  claim Calendar.open_from(start).is_open_on_endless_clock(far.tick)
     == (far.tick >= start.tick or start == LocalMoment.earliest())
 }
 
@@ -430,17 +432,18 @@ pub proof fn only_a_stretch_to_an_end_of_the_clock_goes_past_it(
   stretches: [Stretch],
   far: EndlessMoment,
 ) {
-  claim Calendar.open_during(stretches).has(far.tick) == any stretch in stretches {
-    (stretch.start.tick <= far.tick or stretch.start == LocalMoment.earliest())
-      and (far.tick < stretch.end.tick or stretch.end == LocalMoment.latest())
-  }
+  claim Calendar.open_during(stretches).is_open_on_endless_clock(far.tick)
+    == any stretch in stretches {
+      (stretch.start.tick <= far.tick or stretch.start == LocalMoment.earliest())
+        and (far.tick < stretch.end.tick or stretch.end == LocalMoment.latest())
+    }
 }
 
 pub proof fn a_stretch_with_no_end_is_open_from_its_start(stretch: Stretch, far: EndlessMoment) {
   require stretch.end == LocalMoment.latest()
 
-  claim Calendar.open_during([stretch]).has(far.tick)
-    == Calendar.open_from(stretch.start).has(far.tick)
+  claim Calendar.open_during([stretch]).is_open_on_endless_clock(far.tick)
+    == Calendar.open_from(stretch.start).is_open_on_endless_clock(far.tick)
 }
 
 // Nobody whose ticket is on hold is left to think that they mistyped its amount.
@@ -463,9 +466,12 @@ pub proof fn a_ticket_on_hold_is_never_out_of_range(
 }
 
 pub proof fn calendars_combine_forever(a: Calendar, b: Calendar, far: EndlessMoment) {
-  claim a.union(b).has(far.tick) == (a.has(far.tick) or b.has(far.tick))
-  claim a.intersection(b).has(far.tick) == (a.has(far.tick) and b.has(far.tick))
-  claim a.difference(b).has(far.tick) == (a.has(far.tick) and not b.has(far.tick))
+  claim a.union(b).is_open_on_endless_clock(far.tick)
+    == (a.is_open_on_endless_clock(far.tick) or b.is_open_on_endless_clock(far.tick))
+  claim a.intersection(b).is_open_on_endless_clock(far.tick)
+    == (a.is_open_on_endless_clock(far.tick) and b.is_open_on_endless_clock(far.tick))
+  claim a.difference(b).is_open_on_endless_clock(far.tick)
+    == (a.is_open_on_endless_clock(far.tick) and not b.is_open_on_endless_clock(far.tick))
 }
 
 spec fn is_off_the_clock(far: EndlessMoment) -> Bool {
@@ -475,7 +481,8 @@ spec fn is_off_the_clock(far: EndlessMoment) -> Bool {
 pub proof fn holidays_never_come_back(calendar: Calendar, dates: [Date], far: EndlessMoment) {
   require is_off_the_clock(far)
 
-  claim calendar.with_holidays(dates).has(far.tick) == calendar.has(far.tick)
+  claim calendar.with_holidays(dates).is_open_on_endless_clock(far.tick)
+    == calendar.is_open_on_endless_clock(far.tick)
 }
 
 pub proof fn holiday_rules_hold_in_no_other_year(
@@ -485,7 +492,8 @@ pub proof fn holiday_rules_hold_in_no_other_year(
 ) {
   require is_off_the_clock(far)
 
-  claim calendar.with_holiday_rules(holidays).has(far.tick) == calendar.has(far.tick)
+  claim calendar.with_holiday_rules(holidays).is_open_on_endless_clock(far.tick)
+    == calendar.is_open_on_endless_clock(far.tick)
 }
 
 // A special night on the last date does run into the year 10000.
@@ -496,6 +504,7 @@ pub proof fn special_days_never_come_back(
 ) {
   require is_off_the_clock(far)
 
-  claim calendar.with_special_days(days).has(far.tick)
-    == (calendar.has(far.tick) or any special in days { special.includes(far.tick) })
+  claim calendar.with_special_days(days).is_open_on_endless_clock(far.tick)
+    == (calendar.is_open_on_endless_clock(far.tick)
+      or any special in days { special.includes(far.tick) })
 }
