@@ -41,7 +41,9 @@ pub const monday_to_friday: List<Weekday> = [:monday, :tuesday, :wednesday, :thu
 // Says which moments are open. A calendar never changes: its methods return new ones.
 pub type Calendar { timeline: Timeline }
 
-// The time from `start` up to, but not including, `end`.
+// The time from `start` up to, but not including, `end`. When it's given to `open_during`, one that
+// ends at `LocalMoment.latest()` has no end, and takes in that moment and all time after it. One
+// that starts at `LocalMoment.earliest()` has no beginning.
 pub data Stretch { start: LocalMoment, end: LocalMoment } where start < end
 
 pub fn Stretch.length(self) -> Duration { @end.since(@start) }
@@ -53,11 +55,16 @@ pub Stretch is Shown {
 // `stretches` is the open time that was used to reach `due`, earliest first.
 pub data Deadline { due: LocalMoment, stretches: List<Stretch> }
 
-// Why there's no moment to give.
+// Why there's no moment to give. A ticket's pauses count as time in which the calendar is closed.
 pub type Refusal =
-  | never_opens_again  // The calendar closes for good before enough working time has passed.
-  | never_open_before  // Counting back, the calendar's first opening comes too soon.
-  | out_of_range       // There is such a moment, but it's outside the years 0 to 9999.
+  // Before enough working time has passed, the calendar closes for good, or the ticket is put on
+  // hold by a pause that ends at the latest moment.
+  | never_opens_again
+  // Counting back, there's too little working time since the calendar first opened, or since the
+  // end of a pause that starts at the earliest moment.
+  | never_open_before
+  // There is such a moment, but it's outside the years 0 to 9999.
+  | out_of_range
 
 pub Refusal is Shown {
   fn text(self) -> Text {
