@@ -1,12 +1,6 @@
 // January 4, 2027 is a Monday.
 
-fn at(text: Str) -> LocalMoment { LocalMoment.parse(text) else panic("a mistyped moment") }
-
-fn open_on(days: [Weekday], text: Str) -> Calendar {
-  Calendar.weekly([Opening { days, hours: Hours.parse(text) }])
-}
-
-fn office() -> Calendar { open_on(monday_to_friday, "09:00-17:00") }
+import ./tests/helpers { at, during, office, on, open_on, stretch }
 
 test "hours include their opening and not their closing" {
   expect not office().is_open(at("2027-01-04 08:59:59.999999"))
@@ -117,8 +111,6 @@ test "teams whose hours only touch share none" {
   expect shared_hours.add(at("2027-01-04 09:00"), 1us) fails :never_opens_again
 }
 
-fn on(text: Str) -> Date { Date.parse(text) else panic("a mistyped date") }
-
 fn special(date: Str, texts: [Str]) -> SpecialDay {
   SpecialDay { date: on(date), hours: texts.map(text => Hours.parse(text)) }
 }
@@ -193,8 +185,6 @@ test "a calendar that closes for good as the year 9999 ends isn't said to go on"
   expect calendar.add(at("2027-01-04 09:00"), length + 1us) fails :never_opens_again
 }
 
-fn stretch(start: Str, end: Str) -> Stretch { Stretch { start: at(start), end: at(end) } }
-
 test "a deadline lists the stretches that it consumed, whichever way it counts" {
   consumed = [
     stretch("2027-01-08 16:30", "2027-01-08 17:00"),
@@ -239,7 +229,7 @@ test "a special day replaces its date's hours, and not the night shift that star
 }
 
 test "one night shift is cut short by subtracting a stretch" {
-  early_finish = Calendar.open_during([stretch("2027-01-06 02:00", "2027-01-06 06:00")])
+  early_finish = during(at("2027-01-06 02:00"), at("2027-01-06 06:00"))
   expect midweek(open_on(Weekday.all, "22:00-06:00").difference(early_finish)) == [
     stretch("2027-01-04 22:00", "2027-01-05 06:00"),
     stretch("2027-01-05 22:00", "2027-01-06 02:00"),
@@ -272,7 +262,7 @@ test "a date that's special twice in one call gets the hours of both" {
 test "a special day reopens a date that was taken away between two holidays" {
   calendar = office()
     .with_holidays([on("2027-01-05"), on("2027-01-07")])
-    .difference(Calendar.open_during([stretch("2027-01-06 00:00", "2027-01-07 00:00")]))
+    .difference(during(at("2027-01-06 00:00"), at("2027-01-07 00:00")))
     .with_special_days([special("2027-01-06", ["09:00-17:00"])])
   deadline = calendar.deadline(at("2027-01-04 16:00"), 10h)
   expect deadline.due == at("2027-01-08 10:00")
@@ -284,7 +274,7 @@ test "a special day reopens a date that was taken away between two holidays" {
 }
 
 test "a pause moves a deadline by the working time in it" {
-  pause = Calendar.open_during([stretch("2027-01-04 16:00", "2027-01-05 11:00")])
+  pause = during(at("2027-01-04 16:00"), at("2027-01-05 11:00"))
   expect office().difference(pause).add(at("2027-01-04 10:00"), 8h) == at("2027-01-05 13:00")
 }
 
@@ -303,8 +293,7 @@ test "an office that has shut for good never opens again" {
 }
 
 test "a special day opens an office that has shut for good, for just its own hours" {
-  shut =
-    Calendar.open_during([Stretch { start: at("2027-01-04 12:00"), end: LocalMoment.latest() }])
+  shut = during(at("2027-01-04 12:00"), LocalMoment.latest())
   calendar = office().difference(shut).with_special_days([special("2027-02-01", ["10:00-12:00"])])
   expect calendar.add(at("2027-01-04 09:00"), 5h) == at("2027-02-01 12:00")
   expect calendar.add(at("2027-01-04 09:00"), 5h + 1us) fails :never_opens_again

@@ -3,35 +3,14 @@
 import random
 import time { Date, TimeOfDay }
 import unix { Process }
-import worktime {
-  Calendar, HolidayList, HolidayRule, Hours, InvalidHours, LocalMoment, Opening, Refusal, Stretch,
-  monday_to_friday,
-}
+import worktime { Calendar, Hours, InvalidHours, Opening, Refusal, monday_to_friday }
+import /tests/helpers { at, during, england }
 
 data WrongAnswer { job: Text }
 data TooSlow { job: Text, took: Duration }
 data TooLarge { job: Text, megabytes: Int }
 
-fn at(text: Str) -> LocalMoment { LocalMoment.parse(text) else panic("a mistyped moment") }
-
-fn during(start: LocalMoment, end: LocalMoment) -> Calendar {
-  Calendar.open_during([Stretch { start, end }])
-}
-
 fn days_into_2027(days: Int) -> Date { Date.of(2027, 1, 1)?.plus_days(days) else panic("too late") }
-
-fn england() -> HolidayList {
-  HolidayList([
-    HolidayRule(:date(1, 1), :next_free_substitute),
-    HolidayRule(:easter, moved_by: -2),
-    HolidayRule(:easter, moved_by: 1),
-    HolidayRule(:nth(1, :monday, 5)),
-    HolidayRule(:last(:monday, 5)),
-    HolidayRule(:last(:monday, 8)),
-    HolidayRule(:date(12, 25), :next_free_substitute),
-    HolidayRule(:date(12, 26), :next_free_substitute),
-  ])
-}
 
 // Other work on the machine can only add time, so a job that's too slow gets one more try.
 fn judge(job: Str, limit: Duration, is_right: fn() -> Bool fails Refusal | InvalidHours) {
@@ -174,7 +153,7 @@ fn judge_drawn_rotas() {
 }
 
 fn main() {
-  office = Calendar.weekly([Opening { days: monday_to_friday, hours: Hours.parse("09:00-17:00") }])
+  office = helpers.office()
   judge_cut_calendar(office)
   judge_bookings(office)
   judge_drawn_rotas()

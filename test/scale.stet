@@ -3,8 +3,8 @@
 import time { Date, TimeOfDay }
 import worktime {
   Calendar, HolidayList, HolidayRule, Hours, LocalMoment, Opening, Pause, SpecialDay, Weekday,
-  monday_to_friday,
 }
+import /tests/helpers
 
 // The years 0 to 9999 are a whole number of weeks.
 const all_weeks = 521_775
@@ -32,7 +32,7 @@ fn main() {
   first = LocalMoment.earliest()
   last = LocalMoment.latest()
   dates = first.date().through(last.date())
-  office = Calendar.weekly([Opening { days: monday_to_friday, hours: Hours.parse("09:00-17:00") }])
+  office = helpers.office()
 
   // If these walked through their weeks, the second would take hours.
   for weeks in [1, 500_000] {

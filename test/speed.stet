@@ -8,8 +8,9 @@
 import time { TimeOfDay }
 import worktime {
   Calendar, HolidayList, HolidayRule, Hours, LocalMoment, Opening, Pause, Refusal, SpecialDay,
-  Weekday, monday_to_friday,
+  Weekday,
 }
+import /tests/helpers { at, england }
 
 const max_slowdown = 40
 const rounds = 9
@@ -81,21 +82,6 @@ fn made_from_twenty_rules(job: Str, usual: Calendar, weekend: [Weekday]) -> Cale
   calendar
 }
 
-fn at(text: Str) -> LocalMoment { LocalMoment.parse(text) else panic("a mistyped moment") }
-
-fn england() -> HolidayList {
-  HolidayList([
-    HolidayRule(:date(1, 1), :next_free_substitute),
-    HolidayRule(:easter, moved_by: -2),
-    HolidayRule(:easter, moved_by: 1),
-    HolidayRule(:nth(1, :monday, 5)),
-    HolidayRule(:last(:monday, 5)),
-    HolidayRule(:last(:monday, 8)),
-    HolidayRule(:date(12, 25), :next_free_substitute),
-    HolidayRule(:date(12, 26), :next_free_substitute),
-  ])
-}
-
 data Ticket { received: LocalMoment, pauses: List<Pause> }
 
 // Its three pauses are out of order. Each lasts an hour, and all come before eight hours are up.
@@ -131,7 +117,7 @@ fn judge_queue(job: Str, desk: Calendar, gap: Duration) {
 
 fn main() {
   first = LocalMoment.earliest()
-  office = Calendar.weekly([Opening { days: monday_to_friday, hours: Hours.parse("09:00-17:00") }])
+  office = helpers.office()
   usual = best_time("the usual", extra => answers_agree(office, first, 40h + extra))
 
   tuesdays = first.date().through(LocalMoment.latest().date()).filter(date => date.weekday() == 2)

@@ -1,18 +1,9 @@
 // Stretches and pauses with no end or no beginning. January 4, 2027 is a Monday.
 
-import worktime { Calendar, Hours, LocalMoment, Opening, Pause, Stretch, monday_to_friday }
-
-fn at(text: Str) -> LocalMoment { LocalMoment.parse(text) else panic("a mistyped moment") }
+import worktime { Calendar, LocalMoment, Pause }
+import ./helpers { at, during, office }
 
 fn monday(time: Str) -> LocalMoment { at("2027-01-04T{time}") }
-
-fn during(start: LocalMoment, end: LocalMoment) -> Calendar {
-  Calendar.open_during([Stretch { start, end }])
-}
-
-fn office() -> Calendar {
-  Calendar.weekly([Opening { days: monday_to_friday, hours: Hours.parse("09:00-17:00") }])
-}
 
 test "a ticket that's on hold is told that the calendar never opens again" {
   on_hold = [Pause { start: monday("10:00"), end: at("9999-12-31T23:59:59.999999") }]

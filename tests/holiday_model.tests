@@ -19,7 +19,7 @@ fn Rule.build(self) -> HolidayRule {
   HolidayRule(@day, @observance, @moved_by, @first_year, @last_year, @skipped_years)
 }
 
-fn on(year: Int, month: Int, day: Int) -> Date {
+fn date_of(year: Int, month: Int, day: Int) -> Date {
   Date.of(year, month, day) else panic("not a date")
 }
 
@@ -32,11 +32,11 @@ fn easter(year: Int) -> Date {
   h = (19 * a + b - b / 4 - g + 15) % 30
   l = (32 + 2 * (b % 4) + 2 * (c / 4) - h - c % 4) % 7
   m = (a + 11 * h + 22 * l) / 451
-  on(year, (h + l - 7 * m + 114) / 31, (h + l - 7 * m + 114) % 31 + 1)
+  date_of(year, (h + l - 7 * m + 114) / 31, (h + l - 7 * m + 114) % 31 + 1)
 }
 
 fn all_in_month(year: Int, month: Int, weekday: Weekday) -> List<Date> {
-  first = on(year, month, 1)
+  first = date_of(year, month, 1)
   first.through(first.with_day(31)).filter(date => weekday_of(date) == weekday)
 }
 
@@ -94,7 +94,9 @@ fn days_off(rules: [Rule], weekend: [Weekday]) -> List<Date> {
   off.keys().sorted()
 }
 
-fn all_dates(holidays: HolidayList) -> List<Date> { holidays.dates(on(0, 1, 1), on(9999, 12, 31)) }
+fn all_dates(holidays: HolidayList) -> List<Date> {
+  holidays.dates(date_of(0, 1, 1), date_of(9999, 12, 31))
+}
 
 test "each kind of rule gives the model's dates in all ten thousand years" {
   rules = [
@@ -143,7 +145,7 @@ fn DrawnRule.from(self, year: Int) -> Rule {
     :new_year(days) => (:date(1, 1), days)
     :new_years_eve(days) => (:date(12, 31), days)
     :date(index, days) => {
-      date = on(2028, 1, 1).plus_days(index) else panic("out of range")
+      date = date_of(2028, 1, 1).plus_days(index) else panic("out of range")
       (:date(date.month, date.day), days)
     }
     :nth(count, weekday, month, days) => (:nth(count, weekday, month), days)
@@ -173,7 +175,7 @@ test "a listing is the model's, in any order, with repeats, and for any period" 
     expect all_dates(HolidayList(built, weekend.list())) == expected
 
     holidays = HolidayList(built.reversed() + built, weekend.list())
-    ends = expected.first_items(3) + expected.last_items(3) + [on(year, 7, 1)]
+    ends = expected.first_items(3) + expected.last_items(3) + [date_of(year, 7, 1)]
     for from in ends {
       for to in ends {
         expect holidays.dates(from, to) == expected.filter(date => from <= date <= to)

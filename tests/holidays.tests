@@ -1,18 +1,8 @@
 // Lists of holiday rules, and calendars that are closed by them, as a caller sees them.
 
-import time { Date, TimeOfDay }
-import worktime {
-  Calendar, HolidayList, HolidayRule, Hours, LocalMoment, Opening, SpecialDay, Stretch, Weekday,
-  monday_to_friday,
-}
-
-fn on(text: Str) -> Date { Date.parse(text) else panic("a mistyped date") }
-
-fn at(text: Str) -> LocalMoment { LocalMoment.parse(text) else panic("a mistyped moment") }
-
-fn office() -> Calendar {
-  Calendar.weekly([Opening { days: monday_to_friday, hours: Hours.parse("09:00-17:00") }])
-}
+import time { TimeOfDay }
+import worktime { Calendar, HolidayList, HolidayRule, Hours, LocalMoment, SpecialDay, Weekday }
+import ./helpers { at, during, england, england_rules, office, on }
 
 fn listed(holidays: HolidayList, from: Str = "0000-01-01", to: Str = "9999-12-31") -> List<Text> {
   holidays.dates(on(from), on(to)).map(date => "{date}")
@@ -63,47 +53,35 @@ fn next_free(month: Int, day: Int) -> HolidayRule {
   HolidayRule(:date(month, day), :next_free_substitute)
 }
 
-fn england() -> List<HolidayRule> {
-  [
-    next_free(1, 1),
-    next_free(12, 25),
-    next_free(12, 26),
-    HolidayRule(:easter, moved_by: -2),
-    HolidayRule(:easter, moved_by: 1),
-    HolidayRule(:nth(1, :monday, 5)),
-    HolidayRule(:last(:monday, 5)),
-    HolidayRule(:last(:monday, 8)),
-  ]
-}
-
 // The days of the month that are listed in a December.
 fn december(holidays: HolidayList, year: Int) -> List<Int> {
   holidays.dates(on("{year}-12-01"), on("{year}-12-31")).map(date => Int(date.day))
 }
 
 test "England's rules give its bank holidays" {
-  expect listed(HolidayList(england()), "2027-01-01", "2027-12-31")
+  expect listed(england(), "2027-01-01", "2027-12-31")
     == [
       "01-01", "03-26", "03-29", "05-03", "05-31", "08-30", "12-25", "12-26", "12-27", "12-28",
     ].map(day => "2027-{day}")
 }
 
 test "a substitute doesn't depend on the rules' order, a repeat, or the period that's listed" {
-  holidays = HolidayList(each(england(), england().reversed(), england() + england()))
+  holidays = HolidayList(
+    each(england_rules(), england_rules().reversed(), england_rules() + england_rules())
+  )
   expect december(holidays, 2022) == [25, 26, 27]
   expect listed(holidays, "2022-12-27", "2022-12-27") == ["2022-12-27"]
 }
 
 test "a deadline steps over Christmas in any year" {
-  desk = office().with_holiday_rules(HolidayList(england()))
+  desk = office().with_holiday_rules(england())
   expect desk.add(at("2028-12-22T15:30"), 8h) == at("2028-12-27T15:30")
   expect desk.add(at("9999-12-24T15:30"), 8h) == at("9999-12-29T15:30")
 }
 
 test "a calendar that's cut down to three years is closed before and after them" {
-  years =
-    Calendar.open_during([Stretch { start: at("2027-01-01T00:00"), end: at("2030-01-01T00:00") }])
-  cut = office().with_holiday_rules(HolidayList(england())).intersection(years)
+  years = during(at("2027-01-01T00:00"), at("2030-01-01T00:00"))
+  cut = office().with_holiday_rules(england()).intersection(years)
   expect cut.add(at("2029-12-31T09:00"), 8h) == at("2029-12-31T17:00")
   expect cut.add(at("2029-12-31T09:00"), 8h + 1us) fails :never_opens_again
   expect cut.subtract(at("2027-01-04T10:00"), 1h) == at("2027-01-04T09:00")
@@ -200,7 +178,7 @@ fn half_day(month: Int, day: Int, from: Str) -> HolidayRule {
 }
 
 fn desk_with_christmas_eve() -> Calendar {
-  office().with_holiday_rules(HolidayList(england() + [half_day(12, 24, "13:00")]))
+  office().with_holiday_rules(HolidayList(england_rules() + [half_day(12, 24, "13:00")]))
 }
 
 test "a half day closes from its time, and opens nothing" {

@@ -1,21 +1,11 @@
 // Deadlines of tickets whose clock is stopped for a while. January 4, 2027 is a Monday.
 
-import worktime {
-  Calendar, Deadline, HolidayList, HolidayRule, Hours, LocalMoment, Opening, Pause, Stretch,
-  monday_to_friday,
-}
-
-fn at(text: Str) -> LocalMoment { LocalMoment.parse(text) else panic("a mistyped moment") }
+import worktime { Calendar, Deadline, LocalMoment, Pause }
+import ./helpers { at, during, england, office, stretch }
 
 fn pause(start: Str, end: Str) -> Pause { Pause { start: at(start), end: at(end) } }
 
 fn on_monday(start: Str, end: Str) -> Pause { pause("2027-01-04T{start}", "2027-01-04T{end}") }
-
-fn stretch(start: Str, end: Str) -> Stretch { Stretch { start: at(start), end: at(end) } }
-
-fn office() -> Calendar {
-  Calendar.weekly([Opening { days: monday_to_friday, hours: Hours.parse("09:00-17:00") }])
-}
 
 test "a pause pushes a deadline back by the working time in it" {
   pauses = [pause("2027-01-05T10:00", "2027-01-05T12:00")]
@@ -49,18 +39,8 @@ test "a backwards pause takes nothing from a real one around it" {
 }
 
 test "a pause over England's Christmas adds only its working time" {
-  england = HolidayList([
-    HolidayRule(:date(1, 1), :next_free_substitute),
-    HolidayRule(:easter, moved_by: -2),
-    HolidayRule(:easter, moved_by: 1),
-    HolidayRule(:nth(1, :monday, 5)),
-    HolidayRule(:last(:monday, 5)),
-    HolidayRule(:last(:monday, 8)),
-    HolidayRule(:date(12, 25), :next_free_substitute),
-    HolidayRule(:date(12, 26), :next_free_substitute),
-  ])
   pauses = [pause("2028-12-22T16:00", "2028-12-27T11:00")]
-  expect office().with_holiday_rules(england).add(at("2028-12-22T15:30"), 8h, pauses)
+  expect office().with_holiday_rules(england()).add(at("2028-12-22T15:30"), 8h, pauses)
     == at("2028-12-28T10:30")
 }
 
@@ -70,7 +50,7 @@ test "counting back, a pause moves the answer earlier" {
 }
 
 test "a pause can use up a calendar's last opening, or its first" {
-  one_day = Calendar.open_during([stretch("2027-01-04T09:00", "2027-01-04T17:00")])
+  one_day = during(at("2027-01-04T09:00"), at("2027-01-04T17:00"))
   lunch = [on_monday("12:00", "13:00")]
   expect one_day.add(at("2027-01-04T09:00"), 7h, lunch) == at("2027-01-04T17:00")
   expect one_day.add(at("2027-01-04T09:00"), 8h, lunch) fails :never_opens_again
