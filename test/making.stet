@@ -5,25 +5,21 @@ import time { Date, TimeOfDay }
 import unix { Process }
 import worktime { Calendar, Hours, InvalidHours, Opening, Refusal, monday_to_friday }
 import /tests/helpers { at, during, england }
+import /tests/timing { WrongAnswer, best_of, check_limit, print_time }
 
-data WrongAnswer { job: Text }
-data TooSlow { job: Text, took: Duration }
 data TooLarge { job: Text, megabytes: Int }
 
 fn days_into_2027(days: Int) -> Date { Date.of(2027, 1, 1)?.plus_days(days) else panic("too late") }
 
-// Other work on the machine can only add time, so a job that's too slow gets one more try.
-fn judge(job: Str, limit: Duration, is_right: fn() -> Bool fails Refusal | InvalidHours) {
-  var took = 1h
-  for _ in 0..2 {
-    started = Clock.monotonic()
-    if not is_right() { fail WrongAnswer { job } }
-    took = Clock.monotonic() - started
-    Console.print("{took.ms()} ms: {job}")
-    if took < limit { return }
-  }
-
-  fail TooSlow { job, took }
+// A job that's too slow gets one more try.
+fn check_takes_under(
+  job: Str,
+  limit: Duration,
+  is_right: fn() -> Bool fails Refusal | InvalidHours,
+) {
+  took = best_of(2, job, is_right, good_enough: limit)
+  print_time(job, took)
+  check_limit(job, took, limit)
 }
 
 fn peak_megabytes() -> Int {
@@ -32,7 +28,7 @@ fn peak_megabytes() -> Int {
 }
 
 // This goes by the whole program's peak of memory, so it has to be the first job.
-fn judge_cut_calendar(office: Calendar) {
+fn check_cut_calendar(office: Calendar) {
   cut = office.with_holiday_rules(england())
     .intersection(during(at("2027-01-01T00:00"), at("2030-01-01T00:00")))
 
@@ -55,7 +51,7 @@ fn judge_cut_calendar(office: Calendar) {
   }
 
   saturday = during(at("2027-01-09T10:00"), at("2027-01-09T12:00"))
-  judge("1,000 unions with three years of England's calendar", 200ms, () => {
+  check_takes_under("1,000 unions with three years of England's calendar", 200ms, () => {
     for _ in 0..1000 {
       if cut.union(saturday).add(at("2027-01-08T17:00"), 2h) != at("2027-01-09T12:00") {
         return false
@@ -79,13 +75,13 @@ fn book_and_cancel(office: Calendar, kept: Int) -> Calendar {
   calendar
 }
 
-fn judge_bookings(office: Calendar) {
+fn check_bookings(office: Calendar) {
   monday = at("2027-01-04T09:00")
-  judge("40,000 bookings, all cancelled", 2s, () => {
+  check_takes_under("40,000 bookings, all cancelled", 2s, () => {
     book_and_cancel(office, 0).add(monday, 8h) == at("2027-01-04T17:00")
   })
 
-  judge("40,000 bookings, all cancelled but the first", 2s, () => {
+  check_takes_under("40,000 bookings, all cancelled but the first", 2s, () => {
     book_and_cancel(office, 1).add(monday, 8h) == at("2027-01-05T09:20")
   })
 }
@@ -102,8 +98,8 @@ fn rota_member(person: Int) -> Calendar {
     .with_holidays(leave)
 }
 
-fn judge_rota() {
-  judge("uniting 280 people one by one", 10s, () => {
+fn check_rota() {
+  check_takes_under("uniting 280 people one by one", 10s, () => {
     var rota = Calendar.never_open()
     for person in 0..280 { rota = rota.union(rota_member(person)) }
     rota.add(at("2027-01-04T09:00"), 8h) == at("2027-01-04T20:14")
@@ -131,11 +127,11 @@ fn three_years(calendar: Calendar) -> Duration {
 }
 
 // Half as many people are a quarter of the work, whichever way they're combined.
-fn judge_drawn_rotas() {
+fn check_drawn_rotas() {
   always = Calendar.always_open()
   for seed, way in ["union", "union, the other way round", "intersection", "difference"] {
     people = drawn_rota(u64(seed), 140)
-    judge("combining 140 drawn people by {way}", 10s / 4, () => {
+    check_takes_under("combining 140 drawn people by {way}", 10s / 4, () => {
       var covered = Calendar.never_open(), gaps = copy always
       for person in people {
         match way {
@@ -154,8 +150,8 @@ fn judge_drawn_rotas() {
 
 fn main() {
   office = helpers.office()
-  judge_cut_calendar(office)
-  judge_bookings(office)
-  judge_drawn_rotas()
-  judge_rota()
+  check_cut_calendar(office)
+  check_bookings(office)
+  check_drawn_rotas()
+  check_rota()
 }

@@ -5,16 +5,13 @@ import worktime {
   Calendar, HolidayList, HolidayRule, Hours, LocalMoment, Opening, Pause, SpecialDay, Weekday,
 }
 import /tests/helpers
+import /tests/timing { best_of, print_time }
 
 // The years 0 to 9999 are a whole number of weeks.
 const all_weeks = 521_775
 
-data WrongAnswer { job: Text }
-
 fn timed(job: Str, is_right: fn() -> Bool fails worktime.Refusal | worktime.InvalidHolidays) {
-  started = Clock.monotonic()
-  if not is_right() { fail WrongAnswer { job } }
-  Console.print("{(Clock.monotonic() - started).ms()} ms: {job}")
+  print_time(job, best_of(1, job, is_right))
 }
 
 // Open for the first half of each minute, which makes 10,080 stretches in a week.

@@ -11,38 +11,31 @@ import worktime {
   Weekday,
 }
 import /tests/helpers { at, england }
+import /tests/timing { best_of, check_limit, print_time }
 
 const max_slowdown = 40
 const rounds = 9
 const calls_per_round = 1000
 
-data WrongAnswer { job: Text }
-data TooSlow { job: Text, slowdown: Int }
-data TooSlowToMake { job: Text, took: Duration }
-data TooSlowForQueue { job: Text, took: Duration }
-
-// The fastest round counts, since other work on the machine can only add time.
-fn best_time(job: Str, is_right: fn(Duration) -> Bool fails Refusal) -> Duration {
-  var best = 1h
-  for _ in 0..rounds {
+fn best_round(job: Str, is_right: fn(Duration) -> Bool fails Refusal) -> Duration {
+  best_of(rounds, job, () => {
     started = Clock.monotonic()
     for i in 1..=calls_per_round {
-      if not is_right(i * 1ms) { fail WrongAnswer { job } }
+      if not is_right(i * 1ms) { return false }
 
       // A round should take a millisecond or so, and one that walks could take hours.
       if i % 10 == 0 and Clock.monotonic() - started > 1s { break }
     }
 
-    best = min(best, Clock.monotonic() - started)
-  }
-
-  best
+    true
+  })
 }
 
-fn judge(job: Str, usual: Duration, is_right: fn(Duration) -> Bool fails Refusal) {
-  slowdown = best_time(job, is_right) / usual
-  Console.print("{slowdown} times the usual: {job}")
-  if slowdown > max_slowdown { fail TooSlow { job, slowdown } }
+// A slowdown is rounded down, so the first that's too much is one more than the maximum.
+fn check_slowdown(job: Str, usual: Duration, is_right: fn(Duration) -> Bool fails Refusal) {
+  took = best_round(job, is_right)
+  Console.print("{took / usual} times the usual: {job}")
+  check_limit(job, took, usual * (max_slowdown + 1))
 }
 
 // Asks `add`, `subtract`, `working_time` and `is_open` about one deadline.
@@ -63,22 +56,21 @@ fn every_other_second() -> Calendar {
   Calendar.weekly(openings)
 }
 
-// The fastest of three tries counts, as in `best_time`.
-fn made_from_twenty_rules(job: Str, usual: Calendar, weekend: [Weekday]) -> Calendar {
-  var took = 1h, calendar = usual
-  for _ in 0..3 {
-    started = Clock.monotonic()
+fn made_from_twenty_rules(name: Str, usual: Calendar, weekend: [Weekday]) -> Calendar {
+  job = "making a calendar with {name}"
+  var calendar = usual
+  took = best_of(3, job, () => {
     var rules = List<HolidayRule>()
     for i in 0..20 {
       rules.push(HolidayRule(:easter, :next_free_substitute, moved_by: 17 * i - 70))
     }
 
     calendar = usual.with_holiday_rules(HolidayList(rules, weekend))
-    took = min(took, Clock.monotonic() - started)
-  }
+    true
+  })
 
-  Console.print("{took.ms()} ms to make: {job}")
-  if took >= 1s { fail TooSlowToMake { job, took } }
+  print_time(job, took)
+  check_limit(job, took, 1s)
   calendar
 }
 
@@ -94,8 +86,8 @@ fn paused_ticket(desk: Calendar, received: LocalMoment) -> Ticket {
   Ticket { received, pauses }
 }
 
-// The tickets come in `gap` apart, and are shuffled. The fastest of three tries counts.
-fn judge_queue(job: Str, desk: Calendar, gap: Duration) {
+// The tickets come in `gap` apart, and are shuffled.
+fn check_queue(name: Str, desk: Calendar, gap: Duration) {
   var queue = List<Ticket>()
   for i in 0..100_000 {
     received = at("2027-01-04 09:00").plus(i * 7919 % 100_000 * gap) else panic("too late")
@@ -103,22 +95,19 @@ fn judge_queue(job: Str, desk: Calendar, gap: Duration) {
   }
 
   expected = queue.map(ticket => desk.add(ticket.received, 11h))
-  var took = 1h
-  for _ in 0..3 {
-    started = Clock.monotonic()
-    due = queue.map(ticket => desk.add(ticket.received, 8h, ticket.pauses))
-    took = min(took, Clock.monotonic() - started)
-    if due != expected { fail WrongAnswer { job } }
-  }
+  job = "100,000 tickets with three pauses each, in {name}"
+  took = best_of(3, job, () => {
+    queue.map(ticket => desk.add(ticket.received, 8h, ticket.pauses)) == expected
+  })
 
-  Console.print("{took.ms()} ms for 100,000 tickets with three pauses each: {job}")
-  if took >= 1s { fail TooSlowForQueue { job, took } }
+  print_time(job, took)
+  check_limit(job, took, 1s)
 }
 
 fn main() {
   first = LocalMoment.earliest()
   office = helpers.office()
-  usual = best_time("the usual", extra => answers_agree(office, first, 40h + extra))
+  usual = best_round("the usual", extra => answers_agree(office, first, 40h + extra))
 
   tuesdays = first.date().through(LocalMoment.latest().date()).filter(date => date.weekday() == 2)
   calendars = [
@@ -134,7 +123,7 @@ fn main() {
   // A walk could start from either end, of all time or of a week.
   for (name, calendar) in calendars {
     for start in [at("0000-01-03 00:00"), at("5000-01-02 12:00"), at("9999-12-26 20:00")] {
-      judge(
+      check_slowdown(
         "{name}, an hour from {start}",
         usual,
         extra => answers_agree(calendar, start, 1h + extra),
@@ -142,43 +131,47 @@ fn main() {
     }
 
     far = calendar.working_time(first, at("9000-01-01 00:00"))
-    judge("{name}, 9,000 years away", usual, extra => answers_agree(calendar, first, far + extra))
+    check_slowdown(
+      "{name}, 9,000 years away",
+      usual,
+      extra => answers_agree(calendar, first, far + extra),
+    )
   }
 
   // These deadlines have one stretch each, so listing it is no excuse for passing each holiday.
   usual_list =
-    best_time("the usual list", extra => office.deadline(first, extra).stretches.size == 1)
+    best_round("the usual list", extra => office.deadline(first, extra).stretches.size == 1)
   on_tuesdays = Calendar.weekly([Opening { days: [:tuesday], hours: Hours.all_day() }])
   shut = on_tuesdays.with_holidays(tuesdays[..tuesdays.size - 1])
-  judge("a stretch after 521,774 holidays", usual_list, extra => {
+  check_slowdown("a stretch after 521,774 holidays", usual_list, extra => {
     shut.deadline(first, 8h + extra).stretches.size == 1
   })
 
   unbroken = Calendar.always_open()
     .difference(on_tuesdays)
     .with_special_days(tuesdays.map(date => SpecialDay { date, hours: [Hours.all_day()] }))
-  judge("a stretch through 500,000 special days", usual_list, extra => {
+  check_slowdown("a stretch through 500,000 special days", usual_list, extra => {
     unbroken.deadline(first, 500_000 * 168h + extra).stretches.size == 1
   })
 
   // Nor is it an excuse for passing each week, where no holiday cuts the weeks up.
   opens_late = office.intersection(Calendar.open_from(at("9000-01-01 00:00")))
-  judge("a stretch after 9,000 closed years", usual_list, extra => {
+  check_slowdown("a stretch after 9,000 closed years", usual_list, extra => {
     opens_late.deadline(first, 1h + extra).stretches.size == 1
   })
 
   never_shut = office.union(Calendar.always_open().difference(office))
-  judge("a stretch through 500,000 open weeks", usual_list, extra => {
+  check_slowdown("a stretch through 500,000 open weeks", usual_list, extra => {
     never_shut.deadline(first, 500_000 * 168h + extra).stretches.size == 1
   })
 
   // Nor for passing the stretches and holidays inside a pause.
   desk = office.with_holiday_rules(england())
   long_pause = [Pause { start: first, end: at("9000-01-01 00:00") }]
-  judge("a stretch after a pause of 9,000 years", usual_list, extra => {
+  check_slowdown("a stretch after a pause of 9,000 years", usual_list, extra => {
     desk.deadline(first, 1h + extra, long_pause).stretches.size == 1
   })
 
-  judge_queue("England, over a year", desk, 5m)
-  judge_queue("England, over 7,900 years", desk, 693h)
+  check_queue("England, over a year", desk, 5m)
+  check_queue("England, over 7,900 years", desk, 693h)
 }
