@@ -273,9 +273,9 @@ test "a special day reopens a date that was taken away between two holidays" {
   ]
 }
 
-test "a pause moves a deadline by the working time in it" {
-  pause = during(at("2027-01-04 16:00"), at("2027-01-05 11:00"))
-  expect office().difference(pause).add(at("2027-01-04 10:00"), 8h) == at("2027-01-05 13:00")
+test "a stretch that's taken away moves a deadline by the working time in it" {
+  closure = during(at("2027-01-04 16:00"), at("2027-01-05 11:00"))
+  expect office().difference(closure).add(at("2027-01-04 10:00"), 8h) == at("2027-01-05 13:00")
 }
 
 test "weekly hours can change from a date on" {

@@ -16,6 +16,7 @@ pub proof fn a_deadline_is_the_earliest_moment_with_enough_time(
   }
 }
 
+// The same with pauses, where only the time that's open and in no pause counts.
 pub proof fn a_paused_deadline_is_the_earliest_moment_with_enough_time(
   calendar: Calendar,
   start: LocalMoment,
@@ -44,6 +45,7 @@ pub proof fn counting_back_gives_the_latest_moment_with_enough_time(
   }
 }
 
+// The same with pauses. `subtract` takes none, so this adds a negative amount.
 pub proof fn counting_back_over_pauses_gives_the_latest_moment_with_enough_time(
   calendar: Calendar,
   end: LocalMoment,
@@ -58,7 +60,7 @@ pub proof fn counting_back_over_pauses_gives_the_latest_moment_with_enough_time(
   }
 }
 
-// This carries the two laws above over to negative amounts.
+// This carries the two laws without pauses over to negative amounts.
 pub proof fn a_negative_amount_counts_the_other_way(
   calendar: Calendar,
   moment: LocalMoment,
@@ -70,7 +72,7 @@ pub proof fn a_negative_amount_counts_the_other_way(
   }
 }
 
-// Pausing a ticket and resuming it at once doesn't move its deadline.
+// Work that's done in two parts, one straight after the other, ends when the whole of it would.
 pub proof fn adding_in_two_steps_gives_the_same_deadline(
   calendar: Calendar,
   start: LocalMoment,

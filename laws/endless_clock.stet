@@ -18,9 +18,13 @@ pub proof fn weekly_hours_repeat_forever(
     == Calendar.weekly(openings).is_open(moment)
 }
 
-pub proof fn always_and_never_have_no_end(start: LocalMoment, far: EndlessMoment) {
+pub proof fn always_and_never_have_no_end(far: EndlessMoment) {
   claim Calendar.always_open().is_open_on_endless_clock(far.tick)
     and not Calendar.never_open().is_open_on_endless_clock(far.tick)
+}
+
+// From the earliest moment, it has no beginning either.
+pub proof fn open_from_has_no_end(start: LocalMoment, far: EndlessMoment) {
   claim Calendar.open_from(start).is_open_on_endless_clock(far.tick)
     == (far.tick >= start.tick or start == LocalMoment.earliest())
 }

@@ -11,7 +11,7 @@ test "a ticket that's on hold is told that the calendar never opens again" {
   expect office().add(monday("09:00"), 8h, on_hold) fails :never_opens_again
 }
 
-test "so is a desk that's shut by a stretch that ends at the latest moment" {
+test "a desk that's shut by a stretch that ends at the latest moment never opens again" {
   shut = during(monday("09:00"), LocalMoment.latest())
   expect office().difference(shut).add(monday("09:00"), 8h) fails :never_opens_again
   expect Calendar.always_open().difference(shut).add(monday("09:00"), 1us) fails :never_opens_again
@@ -28,7 +28,7 @@ test "a stretch or a pause from the earliest moment has no beginning" {
   expect office().add(monday("10:00"), -8h, pauses) fails :never_open_before
 }
 
-test "nor has a calendar that's open from then" {
+test "a calendar that's open from the earliest moment has no beginning" {
   always = Calendar.open_from(LocalMoment.earliest())
   expect always.subtract(LocalMoment.earliest(), 1us) fails :out_of_range
   expect office().difference(always).subtract(monday("10:00"), 1us) fails :never_open_before

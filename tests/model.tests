@@ -322,7 +322,7 @@ test "deadlines and refusals are the model's" (
 
 // A drawn amount is seldom the one at which an answer turns into a refusal, or one reason into
 // another.
-test "so are those that just use up the three weeks, or the night after" (
+test "deadlines and refusals that just use up the three weeks, or the night after, are the model's" (
   recipe: Recipe,
   first_day: FirstDay,
   from: Time,
@@ -342,7 +342,7 @@ test "so are those that just use up the three weeks, or the night after" (
 
 // The model's clock runs when the calendar is open and no pause has begun without ending. The drawn
 // pauses may be empty or backwards, overlap, and lie on either side of the start.
-test "so are a paused ticket's, with its pauses in either order" (
+test "a paused ticket's deadlines and refusals are the model's, with its pauses in either order" (
   recipe: Recipe,
   first_day: FirstDay,
   from: Time,
