@@ -55,13 +55,11 @@ cp package.stet "$work/user"
 cd "$work/user"
 readme_block 1 > src/main.stet
 stet add "$package" local/worktime
-stet build src/main.stet --dev -o "$work/example"
-readme_block 2 | expect 0 "$work/example"
 
-readme_block 3 > src/main.stet
-stet build src/main.stet --dev -o "$work/england"
-readme_block 4 | expect 0 "$work/england"
-
-readme_block 5 > src/main.stet
-stet build src/main.stet --dev -o "$work/paused"
-readme_block 6 | expect 0 "$work/paused"
+# Each example's block is followed by one with what it prints.
+examples=$(grep -c '^```stet' "$package/README.md")
+for n in $(seq "$examples"); do
+  readme_block $((2 * n - 1)) > src/main.stet
+  stet build src/main.stet --dev -o "$work/example"
+  readme_block $((2 * n)) | expect 0 "$work/example"
+done
