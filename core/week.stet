@@ -250,6 +250,7 @@ pub proof fn Week.fills_if_as_many_counted(self, other: Week, start: Tick, end: 
     spare >= 0 and (spare > 0 or every tick in start..end { @has(tick) == other.has(tick) })
   }
 
+  // The last tick adds at least as much to the other's count, and more if they differ there.
   if start < end {
     @fills_if_as_many_counted(other, start, end - 1)
     @counts_one_tick(end - 1)

@@ -17,7 +17,7 @@ proof fn Calendar.counts_running(
   claim @running_micros(from, to, pauses) <= @open_micros(from, to)
 }
 
-// Counts run past the year 9999, so this splits them at its last tick and at the answer.
+// Counts run past the year 9999, so this says when the tick that was found gives a moment.
 proof fn Calendar.answer_ahead(
   self,
   start: LocalMoment,
@@ -40,16 +40,11 @@ proof fn Calendar.answer_ahead(
   }
 
   @counts_running(start, last, pauses, stopped)
-  paused.splits_at(@timeline, stopped, 0, start.tick, last.tick)
   paused.counts_keep_order(@timeline, stopped, last_used, start.tick)
-  paused.counts_keep_order(@timeline, stopped, last_used, last.tick)
   paused.splits_at(@timeline, stopped, 0, start.tick, last_used + 1)
-  if LocalTick.of(last_used + 1) is some(due) {
-    @counts_running(start, LocalMoment.at_tick(due), pauses, stopped)
-  }
 }
 
-// Counts start before the year 0, so this splits them at its first tick and at the answer.
+// Counts start before the year 0, so this says when the tick that was found is a moment.
 proof fn Calendar.answer_behind(
   self,
   end: LocalMoment,
@@ -72,13 +67,8 @@ proof fn Calendar.answer_behind(
   }
 
   @counts_running(first, end, pauses, stopped)
-  paused.splits_at(@timeline, stopped, 0, first.tick, end.tick)
-  paused.counts_keep_order(@timeline, stopped, first_used, end.tick)
   paused.counts_keep_order(@timeline, stopped, first_used, first.tick)
   paused.splits_at(@timeline, stopped, 0, first_used, end.tick)
-  if LocalTick.of(first_used) is some(start) {
-    @counts_running(LocalMoment.at_tick(start), end, pauses, stopped)
-  }
 }
 
 // The endless clock has enough time after `start` exactly when the ticks up to the horizon have, or
@@ -105,18 +95,16 @@ proof fn Calendar.reason_ahead(
   }
 
   @counts_running(start, last, pauses, stopped)
-  paused.splits_at(@timeline, stopped, 0, start.tick, horizon)
   paused.splits_at(@timeline, stopped, start.tick, last.tick, horizon)
+
+  // From the latest moment on, either all the time is paused or none of it is.
   prove every tick in last.tick..horizon {
     covers(stopped, tick) == is_paused(pauses, last.tick + 1)
   }
 
-  if is_paused(pauses, last.tick + 1) {
-    prove paused.open_ticks(@timeline, stopped, last.tick, horizon) == 0
-  } else {
+  if not is_paused(pauses, last.tick + 1) {
     prove paused.open_ticks(@timeline, stopped, last.tick, horizon)
       == @timeline.open_ticks(last.tick, horizon)
-    @timeline.splits_at(start.tick, last.tick, horizon)
     endless.last_week_decides(@timeline, start.tick, micros + @paused_micros(start, last, pauses))
   }
 }
@@ -144,15 +132,8 @@ proof fn Calendar.reason_behind(
   }
 
   @counts_running(first, end, pauses, stopped)
-  paused.splits_at(@timeline, stopped, 0, first.tick, end.tick)
-  paused.splits_at(@timeline, stopped, 0, end.tick, horizon)
   prove every tick in 0..first.tick { covers(stopped, tick) == is_paused(pauses, first.tick - 1) }
-  if is_paused(pauses, first.tick - 1) {
-    prove paused.open_ticks(@timeline, stopped, 0, first.tick) == 0
-  } else {
-    prove paused.open_ticks(@timeline, stopped, 0, first.tick)
-      == @timeline.open_ticks(0, first.tick)
-    @timeline.splits_at(0, first.tick, end.tick)
+  if not is_paused(pauses, first.tick - 1) {
     endless.first_week_decides(@timeline, end.tick, micros + @paused_micros(first, end, pauses))
   }
 }

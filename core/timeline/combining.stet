@@ -17,8 +17,11 @@ pub fn Timeline.combine(self, other: Timeline, operation: Operation) -> Timeline
     invariant are_sound(eras, combined.weeks) and end_of(eras) == start
     invariant start == horizon
       or @is_in_era(start, left_index) and other.is_in_era(start, right_index)
+
+    // All that has been remembered about the weeks is still true.
     invariant combined.are_from(@weeks, other.weeks, operation)
-    invariant are_differences(differences, combined.weeks)
+      and are_differences(differences, combined.weeks)
+
     invariant every tick in 0..start {
       open_in(eras, combined.weeks, tick) == operation.is_open(@has(tick), other.has(tick))
     }
