@@ -83,7 +83,7 @@ spec fn CombinedWeeks.are_from(self, left: [Week], right: [Week], operation: Ope
 }
 
 // Finds the combination of a left week and a right one, and makes it if this pair is new.
-inline fn CombinedWeeks.index_for(
+fn CombinedWeeks.index_for(
   edit self,
   pair: (Size, Size),
   left: [Week],
