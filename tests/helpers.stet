@@ -1,5 +1,6 @@
 // Moments and calendars for the tests and the scripts in test/. It isn't a .tests file, since a
-// script can't import one.
+// script can't import one. So `stet test --thorough` damages the text that's passed in, as it does
+// for any library, and each `require` says which text no test gives.
 
 import time { Date }
 import worktime {
@@ -7,11 +8,25 @@ import worktime {
   monday_to_friday,
 }
 
-pub fn at(text: Str) -> LocalMoment { LocalMoment.parse(text) else panic("a mistyped moment") }
+pub fn at(text: Str) -> LocalMoment {
+  require LocalMoment.parse(text) is not none
 
-pub fn on(text: Str) -> Date { Date.parse(text) else panic("a mistyped date") }
+  LocalMoment.parse(text) else panic("a mistyped moment")
+}
 
-pub fn stretch(start: Str, end: Str) -> Stretch { Stretch { start: at(start), end: at(end) } }
+pub fn on(text: Str) -> Date {
+  require Date.parse(text) is not none
+
+  Date.parse(text) else panic("a mistyped date")
+}
+
+pub fn stretch(start: Str, end: Str) -> Stretch {
+  require LocalMoment.parse(start) is some(from)
+    and LocalMoment.parse(end) is some(to)
+    and from < to
+
+  Stretch { start: at(start), end: at(end) }
+}
 
 pub fn during(start: LocalMoment, end: LocalMoment) -> Calendar {
   Calendar.open_during([Stretch { start, end }])
